@@ -1,0 +1,145 @@
+// The bookkeeping of seats: which batches exist, where each one's seats came from, and how many are
+// still in it. This module knows nothing of products or dates, which a batch carries as its `T`.
+
+pub type Seats = Int where it >= 1
+
+// A batch's position in the order that batches were made.
+pub type BatchId = Int
+
+// How many seats to take from each of several batches.
+pub type Picks = Map<BatchId, Seats>
+
+// Each `takes` base seats become `gives` new ones. It isn't reduced: 4:2 converts only in fours.
+pub data Ratio { takes: Seats, gives: Seats }
+
+Ratio is Shown {
+  fn text(self) -> Text { "{@takes}:{@gives}" }
+}
+
+pub type Origin = purchase | split | conversion(Ratio)
+
+pub data Batch<T> {
+  seats: Seats,  // how many it began with
+  origin: Origin,
+  taken: Picks,  // the seats of earlier batches that were used up to make it
+  details: T,
+}
+
+// The live seats would add up to more than an Int can hold.
+pub data TooManySeats {}
+
+pub type Batches<T> {
+  pub readonly all: List<Batch<T>> = [],
+  pub readonly live: List<Int> = [],  // how many seats are still in each batch
+  pub readonly total_live: Int = 0,
+}
+  claim @live.size == @all.size and @total_live == @live.sum()
+
+  // Each of a batch's seats is either still in it, or went to exactly one later batch.
+  claim every id in 0..@all.size {
+    @live[id] >= 0 and @live[id] + @all.sum(later => seats_from(later.taken, id)) == @all[id].seats
+  }
+
+  // A batch is a purchase, or was made out of earlier batches in whole numbers.
+  claim every id, batch in @all {
+    is_accounted_for(batch.seats, batch.origin, batch.taken)
+      and every source, _ in batch.taken { 0 <= source < id }
+  }
+
+spec fn seats_from(picks: Picks, id: Int) -> Int {
+  if picks.get(id) is some(seats) { seats } else { 0 }
+}
+
+pub spec fn is_accounted_for(seats: Int, origin: Origin, taken: Picks) -> Bool {
+  base = taken.values().sum()
+  match origin {
+    :purchase => taken.size == 0
+    :split => taken.size == 1 and base == seats
+    :conversion(ratio) =>
+      taken.size > 0 and base % ratio.takes == 0 and seats == base / ratio.takes * ratio.gives
+  }
+}
+
+pub spec fn are_live(picks: Picks, live: [Int]) -> Bool {
+  every id, seats in picks { 0 <= id < live.size and seats <= live[id] }
+}
+
+// Returns how many seats `base` seats become. Returns none if they don't convert without a
+// remainder, or if the answer is too large for an Int.
+pub fn Ratio.convert(self, base: Int) -> Seats? {
+  claim if result is some(seats) {
+    base % @takes == 0 and seats == base / @takes * @gives and seats * @takes == base * @gives
+  }
+
+  claim if base > 0 and base % @takes == 0 and base / @takes * @gives <= Int.max_value() {
+    result is not none
+  }
+
+  if base % @takes != 0 { return none }
+  Seats.of(try (base / @takes).checked_mul(@gives))
+}
+
+pub fn Batches.new() -> Batches<T> { Batches {} }
+
+pub fn Batches.purchase(edit self, seats: Seats, take details: T) {
+  claim fails == (old @total_live + seats > Int.max_value())
+  claim if fails { identical(self, old self) }
+  claim if succeeds { @live == old @live + [seats] }
+
+  @total_live = @total_live.checked_add(seats) else fail TooManySeats {}
+  @all.push(Batch { seats, origin: :purchase, taken: Map(), details })
+  @live.push(seats)
+}
+
+// Moves some of a batch's seats to a new batch, and leaves the rest where they are.
+pub fn Batches.split(edit self, source: BatchId, seats: Seats, take details: T) {
+  proved require 0 <= source < @live.size and seats <= @live[source]
+
+  claim @total_live == old @total_live
+  claim @live.size == (old @live).size + 1 and @live[@live.size - 1] == seats
+  claim every id, before in old @live {
+    @live[id] == before - if id == source { seats } else { 0 }
+  }
+
+  var taken = Picks()
+  taken[source] = seats
+  @live[source] -= seats
+  @all.push(Batch { seats, origin: :split, taken, details })
+  @live.push(seats)
+}
+
+// Uses up the base seats, and makes one new batch of the `seats` that they convert to.
+pub fn Batches.convert(edit self, base: Picks, ratio: Ratio, seats: Seats, take details: T) {
+  proved require are_live(base, @live) and is_accounted_for(seats, :conversion(ratio), base)
+
+  claim fails == (old @total_live - base.values().sum() + seats > Int.max_value())
+  claim if fails { identical(self, old self) }
+  claim if succeeds {
+    @live.size == (old @live).size + 1 and @live[@live.size - 1] == seats
+  }
+
+  claim if succeeds {
+    every id, before in old @live { @live[id] == before - seats_from(base, id) }
+  }
+
+  @total_live = (@total_live - base.values().sum()).checked_add(seats) else fail TooManySeats {}
+  use_up(edit @live, base)
+  @all.push(Batch { seats, origin: :conversion(ratio), taken: base, details })
+  @live.push(seats)
+}
+
+fn use_up(edit live: List<Int>, picks: Picks) {
+  proved require are_live(picks, live)
+
+  claim live.size == (old live).size and live.sum() == (old live).sum() - picks.values().sum()
+  claim every id, before in old live { live[id] == before - seats_from(picks, id) }
+
+  for source, seats in picks {
+    invariant live.size == (old live).size
+    invariant every id, before in old live {
+      live[id] == before - if _rest.has(id) { 0 } else { seats_from(picks, id) }
+    }
+
+    live[source] -= seats
+  }
+}
