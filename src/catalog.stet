@@ -1,0 +1,100 @@
+// The vendors' side of the story: release dates, upgrade paths and terms for reinstatement.
+import ./batches { Ratio }
+import ./days { Day, Period }
+
+// A version as people name it, such as Draw 2.5.
+pub data VersionName { product: Text, version: Text }
+
+VersionName is Shown {
+  fn text(self) -> Text { "{@product} {@version}" }
+}
+
+// A version as a catalog knows it. Within a product, a higher rank is a higher version.
+pub data Version { product: Int, rank: Int }
+
+// An offer to convert seats of one release, which holds on the days that it's `open`.
+pub data UpgradePath { to: Version, ratio: Ratio, open: Period }
+
+pub data Release { name: Text, day: Day, is_backport: Bool, paths: List<UpgradePath> = [] }
+
+// How long a gap in maintenance the vendor lets a customer pay for.
+pub type Reinstatement = not_offered | within(days: Size) | any_time
+
+pub data Product { releases: List<Release> = [], reinstatement: Reinstatement = :not_offered }
+
+pub type Catalog { products: Map<Text, Product> = Map() }
+
+pub type CatalogError =
+  | unknown_product(Text)
+  | unknown_version(VersionName)
+  | repeated_release(VersionName)
+  | release_out_of_order(VersionName)
+  | path_not_upward
+  | repeated_terms(Text)
+
+CatalogError is Shown {
+  fn text(self) -> Text {
+    match self {
+      :unknown_product(product) => "no release of {product} has been listed"
+      :unknown_version(name) => "no release {name} has been listed"
+      :repeated_release(name) => "{name} is already listed"
+      :release_out_of_order(name) =>
+        "{name} came out before a lower version: list the lowest first, or mark that one backport"
+      :path_not_upward => "a path within one product has to lead to a higher version"
+      :repeated_terms(product) => "{product} already has terms for reinstatement"
+    }
+  }
+}
+
+pub fn Catalog.new() -> Catalog { Catalog {} }
+
+// Adds a version above those that the product has so far. Names such as XP and CS6 have no order of
+// their own, so the dates are checked to catch a list that's upside down. A backport is a version
+// that came out after higher ones.
+pub fn Catalog.add_release(edit self, name: VersionName, day: Day, is_backport: Bool = false) {
+  if @find(name) is not none { fail CatalogError.repeated_release(name) }
+  edit releases = @products.get_or_insert(name.product, Product {}).releases
+  if releases.any(lower => not lower.is_backport and lower.day > day) {
+    fail CatalogError.release_out_of_order(name)
+  }
+
+  releases.push(Release { name: name.version, day, is_backport })
+}
+
+pub fn Catalog.add_path(
+  edit self,
+  from: VersionName,
+  to: VersionName,
+  ratio: Ratio = Ratio { takes: 1, gives: 1 },
+  open: Period = days.all_time,
+) {
+  base = @find(from) else fail CatalogError.unknown_version(from)
+  target = @find(to) else fail CatalogError.unknown_version(to)
+  if base.product == target.product and target.rank <= base.rank {
+    fail CatalogError.path_not_upward
+  }
+
+  edit release = @products.value_at(base.product).releases[base.rank]
+  release.paths.push(UpgradePath { to: target, ratio, open })
+}
+
+pub fn Catalog.offer_reinstatement(edit self, product_name: Str, terms: Reinstatement) {
+  edit product = @products.get(product_name) else fail CatalogError.unknown_product(product_name)
+  if product.reinstatement is not :not_offered { fail CatalogError.repeated_terms(product_name) }
+  product.reinstatement = terms
+}
+
+pub fn Catalog.find(self, name: VersionName) -> Version? {
+  product = try @products.position(name.product)
+  Version { product, rank: try @product(product).releases.find_where(r => r.name == name.version) }
+}
+
+pub fn Catalog.product(self, id: Int) -> read Product { @products.value_at(id) }
+
+pub fn Catalog.release(self, version: Version) -> read Release {
+  @product(version.product).releases[version.rank]
+}
+
+pub fn Catalog.name(self, version: Version) -> VersionName {
+  VersionName { product: @products.key_at(version.product), version: @release(version).name }
+}
