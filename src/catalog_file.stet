@@ -1,0 +1,69 @@
+// Reads a catalog from text. README.md describes the lines.
+import ./batches { Ratio }
+import ./catalog { Catalog, CatalogError, Reinstatement }
+import ./days { Period }
+import ./lines { BadLine, Words }
+
+pub fn parse(text: Str) -> Catalog {
+  var vendors = Catalog.new()
+  lines.for_each(text, (_, edit words) => {
+    add_line(edit vendors, edit words) catch CatalogError(e) { fail BadLine { message: "{e}" } }
+  })
+
+  vendors
+}
+
+fn add_line(edit vendors: Catalog, edit words: Words) {
+  if words.eat("release") {
+    add_release(edit vendors, edit words)
+  } else if words.eat("path") {
+    add_path(edit vendors, edit words)
+  } else if words.eat("reinstate") {
+    add_terms(edit vendors, edit words)
+  } else {
+    fail words.expected("release, path or reinstate")
+  }
+}
+
+// PRODUCT VERSION DATE [backport]
+fn add_release(edit vendors: Catalog, edit words: Words) {
+  name = words.version()
+  day = words.day()
+  is_backport = words.eat("backport")
+  words.end()
+  vendors.add_release(name, day, is_backport)
+}
+
+// PRODUCT VERSION to PRODUCT VERSION [at N:M] [from DATE] [until DATE]
+fn add_path(edit vendors: Catalog, edit words: Words) {
+  base = words.version()
+  words.keyword("to")
+  target = words.version()
+  var ratio = Ratio { takes: 1, gives: 1 }
+  if words.eat("at") { ratio = words.read("a ratio such as 2:1", parse_ratio) }
+  first = if words.eat("from") { words.day() } else { days.all_time.first }
+  last = if words.eat("until") { words.day() } else { days.all_time.last }
+  words.end()
+  if last < first { fail BadLine { message: "the path closes before it opens" } }
+  vendors.add_path(base, target, ratio, Period { first, last })
+}
+
+fn parse_ratio(word: Str) -> Ratio? {
+  (takes, gives) = word.cut(':')
+  Ratio { takes: try lines.parse_seats(takes), gives: try lines.parse_seats(try gives) }
+}
+
+// PRODUCT within N days, or PRODUCT anytime
+fn add_terms(edit vendors: Catalog, edit words: Words) {
+  product = words.name("a product")
+  var terms = Reinstatement.any_time
+  if words.eat("within") {
+    terms = :within(words.read("a number of days", word => Size.of(try word.parse_digits(10))))
+    words.keyword("days")
+  } else if not words.eat("anytime") {
+    fail words.expected("within or anytime")
+  }
+
+  words.end()
+  vendors.offer_reinstatement(product, terms)
+}

@@ -1,0 +1,67 @@
+import ./catalog { UpgradePath, Version, VersionName }
+import ./lines { BadFile }
+
+const releases = "release Draw 1 2010-03-01\nrelease Draw 2 2012-06-01\n"
+
+fn problems(text: Str) -> List<Text> {
+  _ = parse(text) catch e { return e.problems.map(p => "{p.line_number}: {p.message}") }
+  []
+}
+
+test "reads every kind of line, with quotes, comments, CR LF and a byte-order mark" {
+  vendors = parse(
+    "\u{FEFF}{releases}\r\n" + """
+      release "Studio Suite" X 2014-01-01  # the bundle
+      release Draw 2.1 2015-01-01 backport
+      path Draw 2 to "Studio Suite" X at 3:2 from 1970-01-02 until 1970-01-04
+      path Draw 1 to Draw 2
+      reinstate Draw within 90 days
+      reinstate "Studio Suite" anytime
+      """
+  )
+  suite = Version { product: 1, rank: 0 }
+  expect vendors.find(VersionName { product: "Studio Suite", version: "X" }) == suite
+  draw = vendors.product(0)
+  expect draw.releases[1].paths == [
+    UpgradePath {
+      to: suite,
+      ratio: Ratio { takes: 3, gives: 2 },
+      open: Period { first: 1, last: 3 },
+    },
+  ]
+  expect draw.releases[0].paths[0].open == days.all_time and draw.releases[2].is_backport
+  expect draw.reinstatement == :within(90) and vendors.product(1).reinstatement == :any_time
+}
+
+test "every bad line is reported" {
+  expect problems(
+    releases + """
+      sell Draw 1
+      release Draw 3 2013-02-29
+      release Draw 3 2013-02-28 soon
+      release "Draw 3
+      release "" 3 2013-02-28
+      path Draw 1 to Draw 2 at 0:1
+      path Draw 1 to Draw 9
+      path Draw 1 to Draw 2 from 2014-01-02 until 2014-01-01
+      reinstate Draw within 90
+      reinstate Draw
+      """
+  )
+    == [
+      `3: expected release, path or reinstate, but found "sell"`,
+      `4: expected a date as YYYY-MM-DD, but found "2013-02-29"`,
+      `5: expected the end of the line, but found "soon"`,
+      `6: a quote is left open`,
+      `7: expected a product, but found ""`,
+      `8: expected a ratio such as 2:1, but found "0:1"`,
+      `9: no release Draw 9 has been listed`,
+      `10: the path closes before it opens`,
+      `11: expected "days", but found the end of the line`,
+      `12: expected within or anytime, but found the end of the line`,
+    ]
+}
+
+test "a name can't hold a control character" {
+  expect parse("release Dr\u{1b}aw 1 2010-03-01") fails BadFile { .. }
+}
