@@ -11,7 +11,9 @@ pub const all_time = Period { first: -719_528, last: 2_932_896 }
 
 pub fn Period.has(self, day: Int) -> Bool { @first <= day <= @last }
 
-Period is Shown { fn text(self) -> Text { "{text(@first)} to {text(@last)}" } }
+Period is Shown {
+  fn text(self) -> Text { "{text(@first)} to {text(@last)}" }
+}
 
 // Reads YYYY-MM-DD.
 pub fn parse(date: Str) -> Day? { (try time.Date.parse(date)).day_number() }

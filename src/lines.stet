@@ -21,10 +21,13 @@ pub fn for_each(text: Str, handle: fn(Int, edit Words) fails BadLine) {
   for index, line in text.trim_prefix("\u{FEFF}").lines() {
     line_number = index + 1
     {
-      split = shlex.split(line, skip_comments: true) else fail BadLine { message: "a quote is left open" }
+      split = shlex.split(line, skip_comments: true)
+        else fail BadLine { message: "a quote is left open" }
       var words = Words { words: split }
       if not split.is_empty() { handle(line_number, edit words) }
-    } catch e { problems.push(LineProblem { line_number, message: e.message }) }
+    } catch e {
+      problems.push(LineProblem { line_number, message: e.message })
+    }
   }
 
   if not problems.is_empty() { fail BadFile { problems } }

@@ -1,0 +1,53 @@
+// Reads a history from text. README.md describes the lines.
+import ./lines { Words }
+import ./records { Action, BatchName, Purchase, Record, Source, Sources }
+
+// `line_numbers` says where each of the records was written.
+pub data History { records: List<Record> = [], line_numbers: List<Int> = [] }
+
+pub fn parse(text: Str) -> History {
+  var history = History {}
+  lines.for_each(text, (line_number, edit words) => {
+    day = words.day()
+    id = words.name("the record's id")
+    action = read_action(edit words)
+    words.end()
+    history.records.push(Record { day, id, action })
+    history.line_numbers.push(line_number)
+  })
+
+  history
+}
+
+fn read_action(edit words: Words) -> Action {
+  if words.eat("purchase") {
+    seats = words.seats()
+    version = words.version()
+    words.keyword("for")
+    :purchase(Purchase { seats, version, holder: words.name("a holder") })
+  } else if words.eat("transfer") {
+    sources = read_sources(edit words)
+    words.keyword("to")
+    :change(sources, :transfer(words.name("a holder")))
+  } else {
+    fail words.expected("purchase or transfer")
+  }
+}
+
+// N of ID [part P], and any more after "and"
+fn read_sources(edit words: Words) -> Sources {
+  var sources: List<Source> = [read_source(edit words)]
+  while words.eat("and") { sources.push(read_source(edit words)) }
+  sources
+}
+
+fn read_source(edit words: Words) -> Source {
+  seats = words.seats()
+  words.keyword("of")
+  var from = BatchName { record: words.name("an earlier record's id") }
+  if words.eat("part") {
+    from.part = words.read<Int>("a part's number", word => word.parse_digits(10))
+  }
+
+  Source { seats, from }
+}

@@ -1,0 +1,166 @@
+// Replays a history, one record at a time, into batches of seats.
+import ./batches { BatchId, Batches, Picks, are_live }
+import ./catalog { Catalog, Version, VersionName }
+import ./days { Day }
+import ./records { BatchName, Change, Purchase, Record, Refusal, Shortage, Source }
+import ./rights { Rights }
+
+// What all the seats of one batch have in common.
+pub data Entitlement { name: BatchName, holder: Text, rights: Rights }
+
+// An accepted record, whose `parts` batches begin at `first_batch`.
+type Entry { record: Record, first_batch: BatchId, parts: Int, taken_by: List<Text> = [] }
+
+// What is owned at the end of `day`.
+pub type Ledger {
+  pub readonly vendors: Catalog,
+  pub readonly day: Day,
+  pub readonly batches: Batches<Entitlement>,
+  entries: Map<Text, Entry> = Map(),
+}
+
+// `index` is the record's position in the list that was given to `replay`.
+pub data RefusedRecord { index: Int, reason: Refusal }
+pub data BadHistory { refused: List<RefusedRecord> }
+
+const takers_to_name = 5
+
+// Applies the records dated up to `day`, by date and then in the order given. If any is refused, it
+// fails with all that were, since a ledger that skipped a transfer would show seats that are gone.
+pub fn replay(take vendors: Catalog, history: [Record], day: Day) -> Ledger {
+  var order = List.filled_by(history.size, index => index)
+  order.retain(index => history[index].day <= day)
+  order.sort_by_int(index => history[index].day)
+
+  var ledger = Ledger.new(vendors, day), refused = List<RefusedRecord>()
+  for index in order {
+    ledger.apply(history[index]) catch reason { refused.push(RefusedRecord { index, reason }) }
+  }
+
+  if not refused.is_empty() { fail BadHistory { refused } }
+  ledger
+}
+
+pub fn Ledger.new(take vendors: Catalog, day: Day) -> Ledger {
+  Ledger { vendors, day, batches: Batches.new() }
+}
+
+// Adds a record, which can't be dated before the previous one or after the ledger's day.
+pub fn Ledger.apply(edit self, record: Record) fails Refusal {
+  claim if fails { identical(self, old self) }
+
+  if not @latest_day() <= record.day <= @day { fail Refusal.out_of_order }
+  if @entries.has(record.id) { fail Refusal.repeated_id }
+
+  first_batch = @batches.all.size
+  match record.action {
+    :purchase(purchase) => @purchase(record, purchase)
+    :change(sources, change) => @change(record, @pick(sources), change)
+  }
+
+  parts = @batches.all.size - first_batch
+  @entries[record.id] = Entry { record, first_batch, parts }
+  @note_taker(record.id, first_batch)
+}
+
+pub fn Ledger.entitlement(self, id: BatchId) -> read Entitlement { @batches.all[id].details }
+
+fn Ledger.latest_day(self) -> Day {
+  if @entries.is_empty() { return days.all_time.first }
+  @entries.value_at(@entries.size - 1).record.day
+}
+
+fn Ledger.purchase(edit self, record: Record, purchase: Purchase) {
+  claim if fails { identical(self, old self) }
+
+  rights = Rights.new(@released_version(purchase.version, record.day))
+  entitlement = Entitlement {
+    name: BatchName { record: record.id },
+    holder: purchase.holder,
+    rights,
+  }
+
+  @batches.purchase(purchase.seats, entitlement) catch _ { fail Refusal.too_many_seats }
+}
+
+fn Ledger.released_version(self, name: VersionName, day: Day) -> Version {
+  version = @vendors.find(name) else fail Refusal.unknown_version(name)
+  if @vendors.release(version).day > day { fail Refusal.not_released(name) }
+  version
+}
+
+// Splits the picked seats off each of their batches.
+fn Ledger.change(edit self, record: Record, picks: Picks, change: Change) {
+  proved require are_live(picks, @batches.live)
+
+  claim @batches.total_live == (old @batches).total_live
+
+  var parts = Map<BatchId, Entitlement>()
+  for source, _ in picks {
+    part: Int? = if picks.size > 1 { parts.size + 1 } else { none }
+    parts[source] = Entitlement {
+      ..@changed(source, change),
+      name: BatchName { record: record.id, part },
+    }
+  }
+
+  for source, seats in picks {
+    invariant every id, count in picks {
+      if _rest.has(id) { 0 <= id < @batches.live.size and count <= @batches.live[id] }
+    }
+
+    @batches.split(source, seats, parts[source])
+  }
+}
+
+// Returns what a batch's seats would be entitled to after a change.
+fn Ledger.changed(self, source: BatchId, change: Change) -> Entitlement {
+  var entitlement = copy @entitlement(source)
+  match change {
+    :transfer(holder) => entitlement.holder = holder
+  }
+
+  entitlement
+}
+
+// Decides which batches the seats that a record names will come from.
+fn Ledger.pick(self, sources: [Source]) -> Picks {
+  claim if succeeds { are_live(result, @batches.live) }
+
+  var picks = Picks()
+  for source in sources {
+    entry = @entries.get(source.from.record) else fail Refusal.unknown_record(source.from.record)
+    (first, end) = entry.batch_range(source.from.part) else fail Refusal.unknown_part(source.from)
+    var needed: Int = source.seats
+    for id in first..end {
+      picked = picks.get(id) else 0  // A record may name the same batch twice.
+      more = min(needed, @batches.live[id] - picked)
+      if more > 0 {
+        picks[id] = picked + more
+        needed -= more
+      }
+    }
+
+    if needed > 0 {
+      taken_by = copy entry.taken_by.last_items(takers_to_name)
+      fail Refusal.too_few_seats(Shortage { wanted: source, left: source.seats - needed, taken_by })
+    }
+  }
+
+  picks
+}
+
+fn Entry.batch_range(self, part: Int?) -> (BatchId, BatchId)? {
+  number = part else return (@first_batch, @first_batch + @parts)
+  if 1 <= number <= @parts { (@first_batch + number - 1, @first_batch + number) } else { none }
+}
+
+// Remembers who took each record's seats, to say where they went if a later record asks for them.
+fn Ledger.note_taker(edit self, taker: Str, first_batch: BatchId) {
+  for batch in @batches.all[first_batch..] {
+    for source, _ in batch.taken {
+      edit taken_by = @entries[@batches.all[source].details.name.record].taken_by
+      if not (taken_by.last() is some(latest) and latest == taker) { taken_by.push(taker) }
+    }
+  }
+}

@@ -1,0 +1,87 @@
+import ./history_file
+import ./samples { replayed }
+
+const bought = "2010-02-01 A purchase 10 Draw 1 for Acme\n"
+
+// Describes each batch that still has seats, with the versions that it may run.
+fn live(history: Str, on: Str = "2020-01-01") -> List<Text> {
+  ledger = replayed(history, on)
+  var found = List<Text>()
+  for id, seats in ledger.batches.live {
+    if seats == 0 { continue }
+    entitlement = ledger.entitlement(id)
+    releases = ledger.vendors.product(entitlement.rights.license.product).releases
+    versions = entitlement.rights.ranks(releases, ledger.day).map(rank => releases[rank].name)
+    found.push("{entitlement.name}: {seats} of {versions.join("+")} for {entitlement.holder}")
+  }
+
+  found
+}
+
+fn refusals(history: Str) -> List<Text> {
+  _ = replayed(history) catch BadHistory(e) { return e.refused.map(refused => "{refused.reason}") }
+  []
+}
+
+test "a transfer splits a batch" {
+  expect live(bought + "2011-01-01 T transfer 4 of A to Beta")
+    == ["A: 6 of 1 for Acme", "T: 4 of 1 for Beta"]
+}
+
+test "records are replayed by date, and those after the day are left out" {
+  history = "2011-01-01 T transfer 10 of A to Beta\n" + bought
+  expect live(history, on: "2011-01-01") == ["T: 10 of 1 for Beta"]
+  expect live(history, on: "2010-12-31") == ["A: 10 of 1 for Acme"]
+  expect live(history, on: "2010-01-31").is_empty()
+}
+
+test "records of one day are replayed in the order given" {
+  transfer = "2010-02-01 T transfer 10 of A to Beta\n"
+  expect live(bought + transfer) == ["T: 10 of 1 for Beta"]
+  expect refusals(transfer + bought) == ["no record A was accepted before it"]
+}
+
+test "a record's parts are taken in order, unless one is named" {
+  history = bought + """
+    2013-01-01 B purchase 5 Draw 2 for Acme
+    2013-02-01 T transfer 10 of A and 5 of B to Beta
+    2013-03-01 U transfer 1 of T part 2 to Gamma
+    2013-04-01 V transfer 12 of T to Delta
+    """
+  expect live(history) == [
+    "T part 2: 2 of 2 for Beta",
+    "U: 1 of 2 for Gamma",
+    "V part 1: 10 of 1 for Delta",
+    "V part 2: 2 of 2 for Delta",
+  ]
+}
+
+test "every record that can't be true is reported" {
+  expect refusals(
+    bought + """
+      2011-01-01 A purchase 1 Draw 1 for Acme
+      2011-01-01 B purchase 1 Draw 9 for Acme
+      2012-05-31 C purchase 1 Draw 2 for Acme
+      2013-01-01 D transfer 6 of A and 5 of A to Beta
+      2013-01-01 E transfer 1 of A part 2 to Beta
+      2013-01-01 F transfer 7 of A to Beta
+      2013-01-01 G transfer 4 of A to Beta
+      2013-01-01 H purchase 9223372036854775807 Draw 1 for Acme
+      """
+  )
+    == [
+      "an earlier record has the same id",
+      "Draw 9 isn't in the catalog",
+      "Draw 2 hadn't been released yet",
+      "it needs 5 seats of A, which has 4 left",
+      "there is no A part 2",
+      "it needs 4 seats of A, which has 3 left (most recently taken by F)",
+      "there would be too many seats to count",
+    ]
+}
+
+test "a record can't be added in the ledger's past or future" {
+  var ledger = replayed(bought, on: "2011-01-01")
+  line = "{each("2010-01-31", "2011-01-02")} B purchase 1 Draw 1 for Acme"
+  expect ledger.apply(history_file.parse(line).records[0]) fails :out_of_order
+}

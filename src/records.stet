@@ -1,0 +1,68 @@
+// The entries of a company's history, and the reasons that one may be refused.
+import ./batches { Seats }
+import ./catalog { VersionName }
+import ./days { Day }
+
+// One document, such as a purchase order or a contract. The seats that it makes or touches go by
+// its id from then on, until a later record takes them.
+pub data Record { day: Day, id: Text, action: Action }
+
+pub type Action = purchase(Purchase) | change(sources: Sources, Change)
+
+pub data Purchase { seats: Seats, version: VersionName, holder: Text }
+
+// Something that happens to seats without changing their license.
+pub type Change = | transfer(to: Text)
+
+// Names an earlier record's seats. A record that changed seats of several batches has a part for
+// each, counted from 1. Without a `part`, seats are taken from the parts in order.
+pub data BatchName { record: Text, part: Int? = none }
+
+BatchName is Shown {
+  fn text(self) -> Text {
+    if @part is some(part) { "{@record} part {part}" } else { @record }
+  }
+}
+
+pub data Source { seats: Seats, from: BatchName }
+pub type Sources = List<Source> where it.size > 0
+
+pub type Refusal =
+  | out_of_order
+  | repeated_id
+  | unknown_version(VersionName)
+  | not_released(VersionName)
+  | unknown_record(Text)
+  | unknown_part(BatchName)
+  | too_few_seats(Shortage)
+  | too_many_seats
+
+// `taken_by` has the latest few records that took seats from the same one.
+pub data Shortage { wanted: Source, left: Int, taken_by: List<Text> }
+
+Refusal is Shown {
+  fn text(self) -> Text {
+    match self {
+      :out_of_order => "it's dated before the previous record, or after the ledger's day"
+      :repeated_id => "an earlier record has the same id"
+      :unknown_version(name) => "{name} isn't in the catalog"
+      :not_released(name) => "{name} hadn't been released yet"
+      :unknown_record(id) => "no record {id} was accepted before it"
+      :unknown_part(name) => "there is no {name}"
+      :too_few_seats(shortage) => "{shortage}"
+      :too_many_seats => "there would be too many seats to count"
+    }
+  }
+}
+
+Shortage is Shown {
+  fn text(self) -> Text {
+    var message = "it needs {@wanted.seats.with_noun("seat")} of {@wanted.from}"
+    message += ", which has {@left.with_commas()} left"
+    if not @taken_by.is_empty() {
+      message += " (most recently taken by {@taken_by.join(", ")})"
+    }
+
+    message
+  }
+}
