@@ -1,4 +1,5 @@
 // Reads a history from text. README.md describes the lines.
+import ./days { Day }
 import ./lines { Words }
 import ./records { Action, BatchName, Purchase, Record, Source, Sources }
 
@@ -29,9 +30,22 @@ fn read_action(edit words: Words) -> Action {
     sources = read_sources(edit words)
     words.keyword("to")
     :change(sources, :transfer(words.name("a holder")))
+  } else if words.eat("maintain") {
+    sources = read_sources(edit words)
+    :change(sources, :maintenance(:contract(read_until(edit words))))
+  } else if words.eat("reinstate") {
+    sources = read_sources(edit words)
+    :change(sources, :maintenance(:reinstate(read_until(edit words))))
+  } else if words.eat("lapse") {
+    :change(read_sources(edit words), :maintenance(:lapse))
   } else {
-    fail words.expected("purchase or transfer")
+    fail words.expected("purchase, transfer, maintain, reinstate or lapse")
   }
+}
+
+fn read_until(edit words: Words) -> Day {
+  words.keyword("until")
+  words.day()
 }
 
 // N of ID [part P], and any more after "and"

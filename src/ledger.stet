@@ -2,6 +2,7 @@
 import ./batches { BatchId, Batches, Picks, are_live }
 import ./catalog { Catalog, Version, VersionName }
 import ./days { Day }
+import ./maintenance
 import ./records { BatchName, Change, Purchase, Record, Refusal, Shortage, Source }
 import ./rights { Rights }
 
@@ -93,13 +94,15 @@ fn Ledger.released_version(self, name: VersionName, day: Day) -> Version {
 fn Ledger.change(edit self, record: Record, picks: Picks, change: Change) {
   proved require are_live(picks, @batches.live)
 
+  claim if fails { identical(self, old self) }
   claim @batches.total_live == (old @batches).total_live
 
+  // Any of the batches may refuse the change, so all are worked out before one is split.
   var parts = Map<BatchId, Entitlement>()
   for source, _ in picks {
     part: Int? = if picks.size > 1 { parts.size + 1 } else { none }
     parts[source] = Entitlement {
-      ..@changed(source, change),
+      ..@changed(source, change, record.day),
       name: BatchName { record: record.id, part },
     }
   }
@@ -114,10 +117,17 @@ fn Ledger.change(edit self, record: Record, picks: Picks, change: Change) {
 }
 
 // Returns what a batch's seats would be entitled to after a change.
-fn Ledger.changed(self, source: BatchId, change: Change) -> Entitlement {
+fn Ledger.changed(self, source: BatchId, change: Change, day: Day) -> Entitlement {
   var entitlement = copy @entitlement(source)
   match change {
     :transfer(holder) => entitlement.holder = holder
+    :maintenance(event) => {
+      edit rights = entitlement.rights
+      terms = @vendors.product(rights.license.product).reinstatement
+      rights.coverage = maintenance.apply(rights.coverage, event, day, terms) catch problem {
+        fail Refusal.bad_maintenance(@entitlement(source).name, problem)
+      }
+    }
   }
 
   entitlement

@@ -85,3 +85,37 @@ test "a record can't be added in the ledger's past or future" {
   line = "{each("2010-01-31", "2011-01-02")} B purchase 1 Draw 1 for Acme"
   expect ledger.apply(history_file.parse(line).records[0]) fails :out_of_order
 }
+
+const maintained = bought + "2012-01-01 M maintain 10 of A until 2013-12-31\n"
+
+test "seats that aren't renewed keep what they were granted, and get no more" {
+  expect live(maintained + "2014-01-01 N maintain 6 of M until 2014-12-31")
+    == ["M: 4 of 1+2 for Acme", "N: 6 of 1+2+3 for Acme"]
+}
+
+test "a new contract doesn't grant what came out in the gap, but a reinstatement does" {
+  history = maintained + """
+    2014-07-01 N maintain 6 of M until 2016-12-31
+    2014-07-01 R reinstate 4 of M until 2016-12-31
+    """
+  expect live(history) == ["N: 6 of 1+2+4 for Acme", "R: 4 of 1+2+3+4 for Acme"]
+}
+
+test "a lapse cuts a contract short from its own day" {
+  history = maintained + "2012-06-01 K lapse 3 of M\n2012-06-02 L lapse 2 of M"
+  expect live(history) == ["M: 5 of 1+2 for Acme", "K: 3 of 1 for Acme", "L: 2 of 1+2 for Acme"]
+}
+
+test "maintenance follows seats that are transferred" {
+  expect live(maintained + "2012-02-01 T transfer 10 of M to Beta") == ["T: 10 of 1+2 for Beta"]
+}
+
+test "a record that one of its batches refuses leaves the others alone" {
+  expect refusals(
+    maintained + """
+      2014-01-01 B purchase 1 Draw 1 for Acme
+      2014-02-01 R reinstate 10 of M and 1 of B until 2016-12-31
+      2015-01-02 S reinstate 10 of M until 2016-12-31
+      """
+  ) == ["B was never under maintenance", "M lapsed too long before to be reinstated"]
+}

@@ -2,6 +2,7 @@
 import ./batches { Seats }
 import ./catalog { VersionName }
 import ./days { Day }
+import ./maintenance { Maintenance, MaintenanceProblem }
 
 // One document, such as a purchase order or a contract. The seats that it makes or touches go by
 // its id from then on, until a later record takes them.
@@ -12,7 +13,7 @@ pub type Action = purchase(Purchase) | change(sources: Sources, Change)
 pub data Purchase { seats: Seats, version: VersionName, holder: Text }
 
 // Something that happens to seats without changing their license.
-pub type Change = | transfer(to: Text)
+pub type Change = transfer(to: Text) | maintenance(Maintenance)
 
 // Names an earlier record's seats. A record that changed seats of several batches has a part for
 // each, counted from 1. Without a `part`, seats are taken from the parts in order.
@@ -36,6 +37,7 @@ pub type Refusal =
   | unknown_part(BatchName)
   | too_few_seats(Shortage)
   | too_many_seats
+  | bad_maintenance(BatchName, MaintenanceProblem)
 
 // `taken_by` has the latest few records that took seats from the same one.
 pub data Shortage { wanted: Source, left: Int, taken_by: List<Text> }
@@ -51,6 +53,7 @@ Refusal is Shown {
       :unknown_part(name) => "there is no {name}"
       :too_few_seats(shortage) => "{shortage}"
       :too_many_seats => "there would be too many seats to count"
+      :bad_maintenance(batch, problem) => "{batch} {problem.message}"
     }
   }
 }
