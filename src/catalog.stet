@@ -91,9 +91,10 @@ pub fn Catalog.find(self, name: VersionName) -> Version? {
 
 pub fn Catalog.product(self, id: Int) -> read Product { @products.value_at(id) }
 
-pub fn Catalog.release(self, version: Version) -> read Release {
-  @product(version.product).releases[version.rank]
-}
+// Returns all the releases of a version's product.
+pub fn Catalog.releases(self, version: Version) -> [Release] { @product(version.product).releases }
+
+pub fn Catalog.release(self, version: Version) -> read Release { @releases(version)[version.rank] }
 
 pub fn Catalog.name(self, version: Version) -> VersionName {
   VersionName { product: @products.key_at(version.product), version: @release(version).name }

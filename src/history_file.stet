@@ -1,7 +1,9 @@
 // Reads a history from text. README.md describes the lines.
 import ./days { Day }
 import ./lines { Words }
-import ./records { Action, BatchName, Purchase, Record, Source, Sources }
+import ./records {
+  Action, BatchName, Conversion, ConversionKind, Purchase, Record, Source, Sources,
+}
 
 // `line_numbers` says where each of the records was written.
 pub data History { records: List<Record> = [], line_numbers: List<Int> = [] }
@@ -26,6 +28,10 @@ fn read_action(edit words: Words) -> Action {
     version = words.version()
     words.keyword("for")
     :purchase(Purchase { seats, version, holder: words.name("a holder") })
+  } else if words.eat("upgrade") {
+    read_conversion(edit words, :upgrade)
+  } else if words.eat("trade-in") {
+    read_conversion(edit words, :trade_in)
   } else if words.eat("transfer") {
     sources = read_sources(edit words)
     words.keyword("to")
@@ -39,8 +45,15 @@ fn read_action(edit words: Words) -> Action {
   } else if words.eat("lapse") {
     :change(read_sources(edit words), :maintenance(:lapse))
   } else {
-    fail words.expected("purchase, transfer, maintain, reinstate or lapse")
+    fail words.expected("purchase, upgrade, trade-in, transfer, maintain, reinstate or lapse")
   }
+}
+
+fn read_conversion(edit words: Words, kind: ConversionKind) -> Action {
+  base = read_sources(edit words)
+  words.keyword("to")
+  seats = words.seats()
+  :convert(base, Conversion { kind, seats, version: words.version() })
 }
 
 fn read_until(edit words: Words) -> Day {

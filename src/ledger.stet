@@ -1,9 +1,10 @@
 // Replays a history, one record at a time, into batches of seats.
-import ./batches { BatchId, Batches, Picks, are_live }
+import ./batches { BatchId, Batches, Picks, Ratio, are_live }
 import ./catalog { Catalog, Version, VersionName }
+import ./conversions { Offer, is_offered }
 import ./days { Day }
 import ./maintenance
-import ./records { BatchName, Change, Purchase, Record, Refusal, Shortage, Source }
+import ./records { BatchName, Change, Conversion, Purchase, Record, Refusal, Shortage, Sources }
 import ./rights { Rights }
 
 // What all the seats of one batch have in common.
@@ -56,6 +57,7 @@ pub fn Ledger.apply(edit self, record: Record) fails Refusal {
   first_batch = @batches.all.size
   match record.action {
     :purchase(purchase) => @purchase(record, purchase)
+    :convert(base, conversion) => @convert(record, @pick(base), conversion)
     :change(sources, change) => @change(record, @pick(sources), change)
   }
 
@@ -65,6 +67,12 @@ pub fn Ledger.apply(edit self, record: Record) fails Refusal {
 }
 
 pub fn Ledger.entitlement(self, id: BatchId) -> read Entitlement { @batches.all[id].details }
+
+// Returns the conversions that were open to a batch's seats on a day.
+pub fn Ledger.offers(self, id: BatchId, day: Day) -> List<Offer> {
+  rights = @entitlement(id).rights
+  conversions.offers(rights, @vendors.releases(rights.license), day)
+}
 
 fn Ledger.latest_day(self) -> Day {
   if @entries.is_empty() { return days.all_time.first }
@@ -88,6 +96,48 @@ fn Ledger.released_version(self, name: VersionName, day: Day) -> Version {
   version = @vendors.find(name) else fail Refusal.unknown_version(name)
   if @vendors.release(version).day > day { fail Refusal.not_released(name) }
   version
+}
+
+fn Ledger.convert(edit self, record: Record, base: Picks, conversion: Conversion) {
+  proved require are_live(base, @batches.live) and base.size > 0
+
+  claim if fails { identical(self, old self) }
+
+  target = @released_version(conversion.version, record.day)
+  holder = @entitlement(base.key_at(0)).holder
+  if base.any((id, _) => @entitlement(id).holder != holder) { fail Refusal.mixed_holders }
+
+  ratios = @common_ratios(base, target, record.day)
+  base_seats = base.values().sum()
+  ratio = ratios.first_where(offered => offered.convert(base_seats) == conversion.seats)
+    else fail Refusal.wrong_count(base_seats, conversion.seats, ratios)
+
+  entitlement = Entitlement {
+    name: BatchName { record: record.id },
+    holder,
+    rights: Rights.new(target),
+  }
+
+  @batches.convert(base, ratio, conversion.seats, entitlement) catch _ {
+    fail Refusal.too_many_seats
+  }
+}
+
+// Returns the ratios at which all of the base seats could be converted to the target.
+fn Ledger.common_ratios(self, base: Picks, target: Version, day: Day) -> List<Ratio> {
+  var offered = List<List<Ratio>>()
+  for id, _ in base {
+    ratios = @offers(id, day).filter(offer => offer.to == target).map(offer => offer.ratio)
+    if ratios.is_empty() {
+      fail Refusal.no_path(@entitlement(id).name, @vendors.name(target))
+    }
+
+    offered.push(ratios)
+  }
+
+  common = Set.of(offered[0]).keys().filter(ratio => offered.all(ratios => ratios.has(ratio)))
+  if common.is_empty() { fail Refusal.mixed_ratios }
+  common
 }
 
 // Splits the picked seats off each of their batches.
@@ -134,8 +184,8 @@ fn Ledger.changed(self, source: BatchId, change: Change, day: Day) -> Entitlemen
 }
 
 // Decides which batches the seats that a record names will come from.
-fn Ledger.pick(self, sources: [Source]) -> Picks {
-  claim if succeeds { are_live(result, @batches.live) }
+fn Ledger.pick(self, sources: Sources) -> Picks {
+  claim if succeeds { are_live(result, @batches.live) and result.size > 0 }
 
   var picks = Picks()
   for source in sources {

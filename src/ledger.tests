@@ -10,7 +10,7 @@ fn live(history: Str, on: Str = "2020-01-01") -> List<Text> {
   for id, seats in ledger.batches.live {
     if seats == 0 { continue }
     entitlement = ledger.entitlement(id)
-    releases = ledger.vendors.product(entitlement.rights.license.product).releases
+    releases = ledger.vendors.releases(entitlement.rights.license)
     versions = entitlement.rights.ranks(releases, ledger.day).map(rank => releases[rank].name)
     found.push("{entitlement.name}: {seats} of {versions.join("+")} for {entitlement.holder}")
   }
@@ -118,4 +118,53 @@ test "a record that one of its batches refuses leaves the others alone" {
       2015-01-02 S reinstate 10 of M until 2016-12-31
       """
   ) == ["B was never under maintenance", "M lapsed too long before to be reinstated"]
+}
+
+test "an upgrade uses up its base seats" {
+  history = bought + "2013-01-01 U upgrade 6 of A to 6 Draw 2\n"
+  expect live(history) == ["A: 4 of 1 for Acme", "U: 6 of 2 for Acme"]
+  expect refusals(history + "2013-02-01 V upgrade 5 of A to 5 Draw 2")
+    == ["it needs 5 seats of A, which has 4 left (most recently taken by U)"]
+}
+
+test "a trade-in may pool batches, and rest on a version granted by maintenance" {
+  history = maintained + """
+    2013-01-01 B purchase 2 Draw 2 for Acme
+    2015-01-01 T trade-in 7 of M and 2 of B to 6 Suite X
+    """
+  expect live(history) == ["M: 3 of 1+2 for Acme", "T: 6 of X for Acme"]
+}
+
+test "maintenance ends with the seats that an upgrade uses up" {
+  history = bought + """
+    2013-01-01 M maintain 10 of A until 2019-12-31
+    2013-02-01 U upgrade 10 of M to 10 Draw 2
+    """
+  expect live(history) == ["U: 10 of 2 for Acme"]
+}
+
+test "a conversion needs an open path, one holder, one ratio and whole numbers" {
+  expect refusals(
+    maintained + """
+      2012-05-31 P upgrade 1 of M to 1 Draw 2
+      2013-01-01 B purchase 9 Draw 1 for Acme
+      2013-01-01 C purchase 9 Draw 2 for Acme
+      2013-01-01 D purchase 9 Draw 2 for Beta
+      2013-05-31 Q trade-in 3 of C to 2 Suite X
+      2014-06-01 R upgrade 1 of B to 1 Draw 2
+      2014-06-01 S upgrade 1 of C and 1 of D to 2 Draw 3
+      2014-06-01 T upgrade 2 of B and 1 of C to 2 Draw 3
+      2014-06-01 U upgrade 3 of B to 1 Draw 3
+      2014-06-01 V upgrade 4 of M to 3 Draw 3
+      """
+  )
+    == [
+      "Draw 2 hadn't been released yet",
+      "no path was open from C to Suite X",
+      "no path was open from B to Draw 2",
+      "its base seats have different holders",
+      "its base seats convert at different ratios, so enter a record for each",
+      "3 seats can't become exactly 1 at 2:1",
+      "4 seats can't become exactly 3 at 2:1 or 1:1",
+    ]
 }

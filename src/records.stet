@@ -1,5 +1,5 @@
 // The entries of a company's history, and the reasons that one may be refused.
-import ./batches { Seats }
+import ./batches { Ratio, Seats }
 import ./catalog { VersionName }
 import ./days { Day }
 import ./maintenance { Maintenance, MaintenanceProblem }
@@ -8,9 +8,20 @@ import ./maintenance { Maintenance, MaintenanceProblem }
 // its id from then on, until a later record takes them.
 pub data Record { day: Day, id: Text, action: Action }
 
-pub type Action = purchase(Purchase) | change(sources: Sources, Change)
+pub type Action =
+  | purchase(Purchase)
+  | convert(base: Sources, Conversion)
+  | change(sources: Sources, Change)
 
 pub data Purchase { seats: Seats, version: VersionName, holder: Text }
+
+// Upgrades and trade-ins follow the same rules. The kind is kept to name the document in a proof.
+pub data Conversion { kind: ConversionKind, seats: Seats, version: VersionName }
+
+pub table ConversionKind | word: Str {
+  upgrade                | "upgrade"
+  trade_in               | "trade-in"
+}
 
 // Something that happens to seats without changing their license.
 pub type Change = transfer(to: Text) | maintenance(Maintenance)
@@ -38,6 +49,10 @@ pub type Refusal =
   | too_few_seats(Shortage)
   | too_many_seats
   | bad_maintenance(BatchName, MaintenanceProblem)
+  | mixed_holders
+  | no_path(BatchName, VersionName)
+  | mixed_ratios
+  | wrong_count(base: Int, seats: Seats, offered: List<Ratio>)
 
 // `taken_by` has the latest few records that took seats from the same one.
 pub data Shortage { wanted: Source, left: Int, taken_by: List<Text> }
@@ -54,6 +69,13 @@ Refusal is Shown {
       :too_few_seats(shortage) => "{shortage}"
       :too_many_seats => "there would be too many seats to count"
       :bad_maintenance(batch, problem) => "{batch} {problem.message}"
+      :mixed_holders => "its base seats have different holders"
+      :no_path(batch, name) => "no path was open from {batch} to {name}"
+      :mixed_ratios => "its base seats convert at different ratios, so enter a record for each"
+      :wrong_count(base, seats, offered) => {
+        ratios = offered.map(ratio => "{ratio}").join(" or ")
+        "{base.with_noun("seat")} can't become exactly {seats.with_commas()} at {ratios}"
+      }
     }
   }
 }

@@ -1,0 +1,35 @@
+// Which upgrades and trade-ins the vendors offer for a seat.
+import ./batches { Ratio }
+import ./catalog { Release, Version }
+import ./days { Day }
+import ./rights { Rights }
+
+// A path that's open to a seat because it may run the version of rank `from_rank`.
+pub data Offer { from_rank: Int, to: Version, ratio: Ratio }
+
+// Whether the seat may run the offer's base version on that day, and the vendor had such a path
+// open.
+pub spec fn is_offered(offer: Offer, rights: Rights, releases: [Release], day: Day) -> Bool {
+  base = releases.get(offer.from_rank) else return false
+  (offer.from_rank == rights.license.rank or (base.day <= day and rights.coverage.covers(base.day)))
+    and any path in base.paths {
+      path.to == offer.to and path.ratio == offer.ratio and path.open.first <= day <= path.open.last
+    }
+}
+
+// A version granted by maintenance qualifies as well as the licensed one. `releases` are those of
+// the licensed product.
+pub fn offers(rights: Rights, releases: [Release], day: Day) -> List<Offer> {
+  claim every offer in result { is_offered(offer, rights, releases, day) }
+
+  var found = List<Offer>()
+  for from_rank in rights.ranks(releases, day) {
+    for path in releases[from_rank].paths {
+      if path.open.has(day) {
+        found.push(Offer { from_rank, to: path.to, ratio: path.ratio })
+      }
+    }
+  }
+
+  found
+}
