@@ -89,6 +89,8 @@ pub fn Catalog.find(self, name: VersionName) -> Version? {
   Version { product, rank: try @product(product).releases.find_where(r => r.name == name.version) }
 }
 
+pub spec fn Catalog.has_product(self, id: Int) -> Bool { 0 <= id < @products.size }
+
 pub fn Catalog.product(self, id: Int) -> read Product { @products.value_at(id) }
 
 // Returns all the releases of a version's product.

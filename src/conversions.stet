@@ -7,20 +7,26 @@ import ./rights { Rights }
 // A path that's open to a seat because it may run the version of rank `from_rank`.
 pub data Offer { from_rank: Int, to: Version, ratio: Ratio }
 
-// Whether the seat may run the offer's base version on that day, and the vendor had such a path
-// open.
-pub spec fn is_offered(offer: Offer, rights: Rights, releases: [Release], day: Day) -> Bool {
-  base = releases.get(offer.from_rank) else return false
-  (offer.from_rank == rights.license.rank or (base.day <= day and rights.coverage.covers(base.day)))
-    and any path in base.paths {
-      path.to == offer.to and path.ratio == offer.ratio and path.open.first <= day <= path.open.last
-    }
+// Whether the seat could run some version that day, from which the vendor had such a path open.
+pub spec fn may_convert(
+  rights: Rights,
+  releases: [Release],
+  to: Version,
+  ratio: Ratio,
+  day: Day,
+) -> Bool {
+  any rank, base in releases {
+    (rank == rights.license.rank or (base.day <= day and rights.coverage.covers(base.day)))
+      and any path in base.paths {
+        path.to == to and path.ratio == ratio and path.open.first <= day <= path.open.last
+      }
+  }
 }
 
 // A version granted by maintenance qualifies as well as the licensed one. `releases` are those of
 // the licensed product.
 pub fn offers(rights: Rights, releases: [Release], day: Day) -> List<Offer> {
-  claim every offer in result { is_offered(offer, rights, releases, day) }
+  claim every offer in result { may_convert(rights, releases, offer.to, offer.ratio, day) }
 
   var found = List<Offer>()
   for from_rank in rights.ranks(releases, day) {

@@ -1,14 +1,14 @@
 // Replays a history, one record at a time, into batches of seats.
-import ./batches { BatchId, Batches, Picks, Ratio, are_live }
+import ./batches { Batch, BatchId, Batches, Picks, Ratio, Seats, are_live }
 import ./catalog { Catalog, Version, VersionName }
-import ./conversions { Offer, is_offered }
+import ./conversions { may_convert }
 import ./days { Day }
 import ./maintenance
 import ./records { BatchName, Change, Conversion, Purchase, Record, Refusal, Shortage, Sources }
 import ./rights { Rights }
 
-// What all the seats of one batch have in common.
-pub data Entitlement { name: BatchName, holder: Text, rights: Rights }
+// What all the seats of one batch have in common. `since` is the day of the record that made it.
+pub data Entitlement { name: BatchName, since: Day, holder: Text, rights: Rights }
 
 // An accepted record, whose `parts` batches begin at `first_batch`.
 type Entry { record: Record, first_batch: BatchId, parts: Int, taken_by: List<Text> = [] }
@@ -19,6 +19,27 @@ pub type Ledger {
   pub readonly day: Day,
   pub readonly batches: Batches<Entitlement>,
   entries: Map<Text, Entry> = Map(),
+}
+  // A seat's license changes only in a conversion that its vendor offered that day, at that ratio.
+  claim every batch in @batches.all {
+    every source, _ in batch.taken {
+      0 <= source < @batches.all.size
+        and follows(batch, @batches.all[source].details.rights, @vendors)
+    }
+  }
+
+spec fn follows(batch: Batch<Entitlement>, base: Rights, vendors: Catalog) -> Bool {
+  license = batch.details.rights.license
+  match batch.origin {
+    :purchase => false
+    :split => license == base.license
+    :conversion(ratio) => is_open_to(base, license, ratio, batch.details.since, vendors)
+  }
+}
+
+spec fn is_open_to(base: Rights, to: Version, ratio: Ratio, day: Day, vendors: Catalog) -> Bool {
+  vendors.has_product(base.license.product)
+    and may_convert(base, vendors.releases(base.license), to, ratio, day)
 }
 
 // `index` is the record's position in the list that was given to `replay`.
@@ -68,12 +89,6 @@ pub fn Ledger.apply(edit self, record: Record) fails Refusal {
 
 pub fn Ledger.entitlement(self, id: BatchId) -> read Entitlement { @batches.all[id].details }
 
-// Returns the conversions that were open to a batch's seats on a day.
-pub fn Ledger.offers(self, id: BatchId, day: Day) -> List<Offer> {
-  rights = @entitlement(id).rights
-  conversions.offers(rights, @vendors.releases(rights.license), day)
-}
-
 fn Ledger.latest_day(self) -> Day {
   if @entries.is_empty() { return days.all_time.first }
   @entries.value_at(@entries.size - 1).record.day
@@ -85,6 +100,7 @@ fn Ledger.purchase(edit self, record: Record, purchase: Purchase) {
   rights = Rights.new(@released_version(purchase.version, record.day))
   entitlement = Entitlement {
     name: BatchName { record: record.id },
+    since: record.day,
     holder: purchase.holder,
     rights,
   }
@@ -114,6 +130,7 @@ fn Ledger.convert(edit self, record: Record, base: Picks, conversion: Conversion
 
   entitlement = Entitlement {
     name: BatchName { record: record.id },
+    since: record.day,
     holder,
     rights: Rights.new(target),
   }
@@ -125,19 +142,46 @@ fn Ledger.convert(edit self, record: Record, base: Picks, conversion: Conversion
 
 // Returns the ratios at which all of the base seats could be converted to the target.
 fn Ledger.common_ratios(self, base: Picks, target: Version, day: Day) -> List<Ratio> {
-  var offered = List<List<Ratio>>()
-  for id, _ in base {
-    ratios = @offers(id, day).filter(offer => offer.to == target).map(offer => offer.ratio)
-    if ratios.is_empty() {
-      fail Refusal.no_path(@entitlement(id).name, @vendors.name(target))
+  claim if succeeds {
+    every ratio in result {
+      every id, _ in base {
+        is_open_to(@entitlement(id).rights, target, ratio, day, @vendors)
+      }
     }
-
-    offered.push(ratios)
   }
 
-  common = Set.of(offered[0]).keys().filter(ratio => offered.all(ratios => ratios.has(ratio)))
+  var common = @ratios(base.key_at(0), target, day)
+  for source, _ in base {
+    invariant every ratio in common {
+      every id, _ in base {
+        _rest.has(id) or is_open_to(@entitlement(id).rights, target, ratio, day, @vendors)
+      }
+    }
+
+    ratios = @ratios(source, target, day)
+    if ratios.is_empty() {
+      fail Refusal.no_path(@entitlement(source).name, @vendors.name(target))
+    }
+
+    common.retain(ratio => ratios.has(ratio))
+  }
+
   if common.is_empty() { fail Refusal.mixed_ratios }
   common
+}
+
+fn Ledger.ratios(self, id: BatchId, target: Version, day: Day) -> List<Ratio> {
+  claim every ratio in result {
+    is_open_to(@entitlement(id).rights, target, ratio, day, @vendors)
+  }
+
+  rights = @entitlement(id).rights
+  var ratios = List<Ratio>()
+  for offer in conversions.offers(rights, @vendors.releases(rights.license), day) {
+    if offer.to == target { ratios.push_unique(offer.ratio) }
+  }
+
+  ratios
 }
 
 // Splits the picked seats off each of their batches.
@@ -150,24 +194,47 @@ fn Ledger.change(edit self, record: Record, picks: Picks, change: Change) {
   // Any of the batches may refuse the change, so all are worked out before one is split.
   var parts = Map<BatchId, Entitlement>()
   for source, _ in picks {
+    invariant every id, _ in picks {
+      _rest.has(id) or (parts.get(id) is some(part) and @keeps_license(id, part))
+    }
+
     part: Int? = if picks.size > 1 { parts.size + 1 } else { none }
     parts[source] = Entitlement {
       ..@changed(source, change, record.day),
       name: BatchName { record: record.id, part },
+      since: record.day,
     }
   }
 
   for source, seats in picks {
     invariant every id, count in picks {
-      if _rest.has(id) { 0 <= id < @batches.live.size and count <= @batches.live[id] }
+      if _rest.has(id) {
+        0 <= id < @batches.live.size
+          and count <= @batches.live[id]
+          and parts.get(id) is some(part)
+          and @keeps_license(id, part)
+      }
     }
 
-    @batches.split(source, seats, parts[source])
+    @split(source, seats, parts[source])
   }
+}
+
+spec fn Ledger.keeps_license(self, source: BatchId, part: Entitlement) -> Bool {
+  @batches.all.get(source) is some(batch) and part.rights.license == batch.details.rights.license
+}
+
+fn Ledger.split(edit self, source: BatchId, seats: Seats, take part: Entitlement) {
+  proved require 0 <= source < @batches.live.size and seats <= @batches.live[source]
+  proved require @keeps_license(source, part)
+
+  @batches.split(source, seats, part)
 }
 
 // Returns what a batch's seats would be entitled to after a change.
 fn Ledger.changed(self, source: BatchId, change: Change, day: Day) -> Entitlement {
+  claim if succeeds { @keeps_license(source, result) }
+
   var entitlement = copy @entitlement(source)
   match change {
     :transfer(holder) => entitlement.holder = holder
