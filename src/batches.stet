@@ -143,3 +143,76 @@ fn use_up(edit live: List<Int>, picks: Picks) {
     live[source] -= seats
   }
 }
+
+// Returns these batches and all those that their seats came from, in the order they were made.
+pub fn Batches.lineage(self, ids: [BatchId]) -> List<BatchId> {
+  require every id in ids { 0 <= id < @all.size }
+
+  claim every id in ids { result.has(id) }
+  claim @is_complete(result)
+
+  var found = Set.of(ids), pending = copy ids
+  while pending.pop() is some(next) {
+    invariant every id in ids { found.has(id) }
+    invariant every id in pending { found.has(id) }
+    invariant every id in found {
+      0 <= id < @all.size and (pending.has(id) or @has_sources(found, id))
+    }
+
+    sources = @all[next].taken.keys()
+    for at, source in sources {
+      invariant every id in ids { found.has(id) }
+      invariant every id in pending { found.has(id) }
+      invariant every id in sources[..at] { found.has(id) }
+      invariant every id in found {
+        0 <= id < @all.size and (id == next or pending.has(id) or @has_sources(found, id))
+      }
+
+      if not found.has(source) {
+        found.add(source)
+        pending.push(source)
+      }
+    }
+  }
+
+  found.keys().sorted()
+}
+
+spec fn Batches.has_sources(self, found: Set<BatchId>, id: BatchId) -> Bool {
+  @all.get(id) is some(batch) and every source, _ in batch.taken { found.has(source) }
+}
+
+// Whether a list of batches includes every batch that one of them took seats from.
+pub spec fn Batches.is_complete(self, ids: [BatchId]) -> Bool {
+  every id in ids {
+    0 <= id < @all.size and every source, _ in @all[id].taken { ids.has(source) }
+  }
+}
+
+// Whether every way back from a batch ends at a purchase, and all the batches on the way are in
+// `ids`.
+pub spec fn Batches.is_proved_by(self, id: BatchId, ids: [BatchId]) -> Bool {
+  decreases max(id, 0)
+
+  batch = @all.get(id) else return false
+  ids.has(id)
+    and (batch.origin is :purchase or batch.taken.size > 0)
+    and every source, _ in batch.taken { 0 <= source < id and @is_proved_by(source, ids) }
+}
+
+// So a lineage traces each of its seats back to a full purchase.
+pub proof fn complete_lineage_reaches_purchases<T>(
+  batches: Batches<T>,
+  ids: [BatchId],
+  id: BatchId,
+) {
+  require batches.is_complete(ids) and ids.has(id)
+
+  claim batches.is_proved_by(id, ids)
+  decreases id
+
+  prove every source, _ in batches.all[id].taken { 0 <= source < id and ids.has(source) }
+  prove every source, _ in batches.all[id].taken { batches.is_proved_by(source, ids) } by {
+    complete_lineage_reaches_purchases(batches, ids, source)
+  }
+}

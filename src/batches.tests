@@ -29,3 +29,12 @@ test "a total that wouldn't fit in an Int is refused" {
   expect batches.purchase(Int.max_value(), "huge") fails TooManySeats {}
   expect batches.live == [10, 5]
 }
+
+test "a lineage has each ancestor once, and nothing else" {
+  var batches = two_purchases()
+  batches.split(0, 4, "renewed")
+  batches.split(0, 1, "transferred")
+  batches.convert(Map.of_pairs([(2, 4), (0, 2)]), Ratio { takes: 2, gives: 1 }, 3, "traded")
+  expect batches.lineage([4]) == [0, 2, 4]
+  expect batches.lineage([3, 1]) == [0, 1, 3]
+}
