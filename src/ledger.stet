@@ -89,6 +89,23 @@ pub fn Ledger.apply(edit self, record: Record) fails Refusal {
 
 pub fn Ledger.entitlement(self, id: BatchId) -> read Entitlement { @batches.all[id].details }
 
+// Returns the record that made a batch.
+pub fn Ledger.record(self, id: BatchId) -> read Record {
+  @entries[@entitlement(id).name.record].record
+}
+
+// Returns the versions that a batch's seats may run on the ledger's day, from the lowest to the
+// highest. There's always one, since the licensed version is among them.
+pub fn Ledger.versions(self, id: BatchId) -> List<Version> {
+  rights = @entitlement(id).rights
+  rights.ranks(@vendors.releases(rights.license), @day)
+    .map(rank => Version { product: rights.license.product, rank })
+}
+
+pub fn Ledger.highest_version(self, id: BatchId) -> Version {
+  @versions(id).last() else panic("a seat may always run its licensed version")
+}
+
 fn Ledger.latest_day(self) -> Day {
   if @entries.is_empty() { return days.all_time.first }
   @entries.value_at(@entries.size - 1).record.day

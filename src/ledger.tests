@@ -10,8 +10,7 @@ fn live(history: Str, on: Str = "2020-01-01") -> List<Text> {
   for id, seats in ledger.batches.live {
     if seats == 0 { continue }
     entitlement = ledger.entitlement(id)
-    releases = ledger.vendors.releases(entitlement.rights.license)
-    versions = entitlement.rights.ranks(releases, ledger.day).map(rank => releases[rank].name)
+    versions = ledger.versions(id).map(version => ledger.vendors.release(version).name)
     found.push("{entitlement.name}: {seats} of {versions.join("+")} for {entitlement.holder}")
   }
 
