@@ -11,6 +11,7 @@ import ./reports { Filter }
 // Says which software versions a company may run, and which purchases prove it.
 type Command =
   | seats(Query)  // count seats by highest permitted version
+  | proof(Query)  // list the documents that prove each batch of seats
 
 data Query {
   catalog: cli.File,  // the vendors' releases, paths and reinstatement terms
@@ -78,6 +79,7 @@ fn answer(query: Query, report: fn(Ledger, Filter) -> Text) -> Text {
 fn run(command: Command) -> Text {
   match command {
     :seats(query) => answer(query, reports.seats)
+    :proof(query) => answer(query, reports.proofs)
   }
 }
 

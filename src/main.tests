@@ -31,6 +31,30 @@ test "seats are counted by highest version" with scenarios {
   })
 }
 
+test "a proof lists the versions and the documents behind them" with scenarios {
+  with_example(() => {
+    expect run_command("proof catalog history --on 2019-05-01 --holder Acme").stdout.contains("""
+      MA-2: Acme holds 55 seats of Draw 4
+        May run Draw 2, licensed by UP-1
+        May run Draw 3, released on 2015-09-15 under MA-1
+        May run Draw 4, released on 2019-04-02 under MA-2
+        2010-04-01  PO-1         purchase 100 seats of Draw 1 for Acme
+        2012-07-01  UP-1         upgrade 80 of PO-1 (as Draw 1) to 80 seats of Draw 2 at 1:1
+        2014-01-01  MA-1 part 1  maintain 80 of UP-1 until 2018-12-31
+        2019-01-01  MA-2         maintain 55 of MA-1 part 1 until 2024-06-30
+
+      """)
+    expect run_command(`proof catalog history --on 2025-06-01 --holder "Acme Labs"`) == printed("""
+      Proof of seats on 2025-06-01
+
+      TR-1: Acme Labs holds 20 seats of Draw 1
+        May run Draw 1, licensed by PO-1
+        2010-04-01  PO-1  purchase 100 seats of Draw 1 for Acme
+        2021-03-01  TR-1  transfer 20 of PO-1 to Acme Labs
+      """)
+  })
+}
+
 test "a report can be narrowed, but not to a name that nobody has" with scenarios {
   with_example(() => {
     expect run_command("seats catalog history --on 2020-01-01 --holder Acme --product Draw")
@@ -109,7 +133,7 @@ fn damaged(original: [u8], position: u16, new_byte: u8?) -> Text {
 fn all_reports(catalog_text: Str, history_text: Str) -> Text {
   vendors = catalog_file.parse(catalog_text)
   owned = ledger.replay(vendors, history_file.parse(history_text).records, 20_240)
-  reports.seats(owned, Filter {})
+  reports.seats(owned, Filter {}) + reports.proofs(owned, Filter {})
 }
 
 test "damaged input doesn't crash or hang the program" (position: u16, new_byte: u8?) {
