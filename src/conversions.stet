@@ -5,7 +5,7 @@ import ./days { Day }
 import ./rights { Rights }
 
 // A path that's open to a seat because it may run the version of rank `from_rank`.
-pub data Offer { from_rank: Int, to: Version, ratio: Ratio }
+pub data Offer { from_rank: Int, to: Version, ratio: Ratio, last_day: Day }
 
 // Whether the seat could run some version that day, from which the vendor had such a path open.
 pub spec fn may_convert(
@@ -32,7 +32,7 @@ pub fn offers(rights: Rights, releases: [Release], day: Day) -> List<Offer> {
   for from_rank in rights.ranks(releases, day) {
     for path in releases[from_rank].paths {
       if path.open.has(day) {
-        found.push(Offer { from_rank, to: path.to, ratio: path.ratio })
+        found.push(Offer { from_rank, to: path.to, ratio: path.ratio, last_day: path.open.last })
       }
     }
   }
