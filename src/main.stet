@@ -10,8 +10,9 @@ import ./reports { Filter }
 
 // Says which software versions a company may run, and which purchases prove it.
 type Command =
-  | seats(Query)  // count seats by highest permitted version
-  | proof(Query)  // list the documents that prove each batch of seats
+  | seats(Query)    // count seats by highest permitted version
+  | proof(Query)    // list the documents that prove each batch of seats
+  | options(Query)  // list the ways to cover lapsed seats again
 
 data Query {
   catalog: cli.File,  // the vendors' releases, paths and reinstatement terms
@@ -80,6 +81,7 @@ fn run(command: Command) -> Text {
   match command {
     :seats(query) => answer(query, reports.seats)
     :proof(query) => answer(query, reports.proofs)
+    :options(query) => answer(query, reports.options)
   }
 }
 

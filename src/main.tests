@@ -55,6 +55,33 @@ test "a proof lists the versions and the documents behind them" with scenarios {
   })
 }
 
+test "lapsed seats are listed with their options" with scenarios {
+  with_example(() => {
+    expect run_command("options catalog history --on 2025-06-01") == printed("""
+      Lapsed maintenance on 2025-06-01
+
+      MA-2: Acme holds 25 seats of Draw 4, not covered since 2024-07-01
+        - Reinstate by 2026-07-01: pay for a gap of 335 days so far, and get Draw 5
+        - Upgrade: turn 24 seats into 18 of Draw 5 at 4:3 (1 left over), then start a contract
+        - Upgrade: turn 25 seats into 25 of Draw 5 at 1:1, then start a contract
+        - Trade in: turn 24 seats into 8 of Studio Suite 2025 at 3:1 (1 left over), then start a contract
+        - Buy: 25 new seats of Draw 5, then start a contract
+        - Start a new contract: get only what's released from then on
+
+      MA-1 part 1: Acme holds 15 seats of Draw 3, not covered since 2019-01-01
+        The last day to pay for the gap was 2020-12-31
+        - Upgrade: turn 12 seats into 9 of Draw 5 at 4:3 (3 left over), then start a contract
+        - Buy: 15 new seats of Draw 5, then start a contract
+        - Start a new contract: get only what's released from then on
+      """)
+    expect run_command("options catalog history --on 2018-12-31")
+      == printed("No lapsed maintenance on 2018-12-31")
+    early = run_command("options catalog history --on 2019-01-02").stdout
+    expect early.contains("a gap of 1 day so far, and get no higher version yet")
+    expect early.contains("Trade in by 2020-12-31: turn 44 seats into 22 of Studio Suite 2018")
+  })
+}
+
 test "a report can be narrowed, but not to a name that nobody has" with scenarios {
   with_example(() => {
     expect run_command("seats catalog history --on 2020-01-01 --holder Acme --product Draw")
@@ -133,7 +160,9 @@ fn damaged(original: [u8], position: u16, new_byte: u8?) -> Text {
 fn all_reports(catalog_text: Str, history_text: Str) -> Text {
   vendors = catalog_file.parse(catalog_text)
   owned = ledger.replay(vendors, history_file.parse(history_text).records, 20_240)
-  reports.seats(owned, Filter {}) + reports.proofs(owned, Filter {})
+  reports.seats(owned, Filter {})
+    + reports.proofs(owned, Filter {})
+    + reports.options(owned, Filter {})
 }
 
 test "damaged input doesn't crash or hang the program" (position: u16, new_byte: u8?) {

@@ -1,9 +1,10 @@
 // Writes a ledger's answers as text for people.
 import unicode
 import ./batches { BatchId }
-import ./days
+import ./days { Day }
 import ./evidence
 import ./holdings
+import ./lapses { Lapse, Option }
 import ./ledger { Entitlement, Ledger }
 
 // Narrows a report. The whole history is still replayed.
@@ -96,4 +97,54 @@ fn describe_step(ledger: Ledger, id: BatchId) -> Text {
     :change(_, :maintenance(:reinstate(until))) => "reinstate {sources} until {days.text(until)}"
     :change(_, :maintenance(:lapse)) => "lapse {sources}"
   }
+}
+
+pub fn options(ledger: Ledger, filter: Filter) -> Text {
+  sections = lapses.list(ledger)
+    .filter(lapse => filter.matches(ledger, ledger.entitlement(lapse.batches[0])))
+    .map(lapse => describe_lapse(ledger, lapse))
+  if sections.is_empty() { return "No lapsed maintenance on {days.text(ledger.day)}\n" }
+  "Lapsed maintenance on {days.text(ledger.day)}\n\n" + sections.join("\n")
+}
+
+fn describe_lapse(ledger: Ledger, lapse: Lapse) -> Text {
+  names = lapse.batches.map(id => "{ledger.entitlement(id).name}").join(", ")
+  owned = "{lapse.seats.with_noun("seat")} of {ledger.vendors.name(lapse.highest)}"
+  holder = ledger.entitlement(lapse.batches[0]).holder
+  var text = "{names}: {holder} holds {owned}, not covered since {days.text(lapse.day)}\n"
+  if lapse.deadline is some(deadline) and deadline < ledger.day {
+    text += "  The last day to pay for the gap was {days.text(deadline)}\n"
+  }
+
+  for option in lapse.options { text += "  - {describe_option(ledger, lapse, option)}\n" }
+  text
+}
+
+fn describe_option(ledger: Ledger, lapse: Lapse, option: Option) -> Text {
+  match option {
+    :pay_gap(gap) => {
+      deadline = lapse.deadline else panic("a gap can only be paid for if it has a deadline")
+      gain = if gap.reaches == lapse.highest {
+        "no higher version yet"
+      } else {
+        "{ledger.vendors.name(gap.reaches)}"
+      }
+
+      "Reinstate{by_day(deadline)}: pay for a gap of {gap.days.with_noun("day")} so far, and get {gain}"
+    }
+    :convert(exchange) => {
+      verb = if exchange.to.product == lapse.highest.product { "Upgrade" } else { "Trade in" }
+      gain =
+        "{exchange.seats.with_commas()} of {ledger.vendors.name(exchange.to)} at {exchange.ratio}"
+      left = lapse.seats - exchange.base
+      rest = if left > 0 { " ({left.with_commas()} left over)" } else { "" }
+      "{verb}{by_day(exchange.last_day)}: turn {exchange.base.with_noun("seat")} into {gain}{rest}, then start a contract"
+    }
+    :buy(version) => "Buy: {lapse.seats.with_noun("new seat")} of {ledger.vendors.name(version)}, then start a contract"
+    :new_contract => "Start a new contract: get only what's released from then on"
+  }
+}
+
+fn by_day(deadline: Day) -> Text {
+  if deadline == days.all_time.last { "" } else { " by {days.text(deadline)}" }
 }
