@@ -1,0 +1,42 @@
+#!/bin/sh
+# Replays fifteen years of a very large company: 5,000 orders, each renewed yearly for one seat
+# fewer, which makes 80,000 records. Then it follows one seat through 100,000 transfers.
+set -eu
+
+awk 'BEGIN {
+  for (product = 0; product < 50; product++) {
+    for (year = 2010; year <= 2025; year++) print "release P" product, "v" year, year "-06-01"
+    print "path P" product, "v2020 to P" product, "v2025 at 2:1"
+    print "reinstate P" product, "within 730 days"
+  }
+}' > catalog
+
+awk 'BEGIN {
+  for (order = 0; order < 5000; order++) {
+    print "2010-07-01 R" order "-2010 purchase 20 P" order % 50, "v2010 for H" order % 7
+    for (year = 2011; year <= 2025; year++) {
+      print year "-01-01 R" order "-" year, "maintain", 2030 - year, "of R" order "-" year - 1,
+        "until", year "-12-31"
+    }
+  }
+}' > history
+
+"$PROGRAM" seats catalog history --on 2025-12-31 > out
+totals=$(awk '/^H[0-9]/ { seats += $4; maintained += $5 } END { print seats, maintained }' out)
+test "$totals" = "100000 25000"
+
+"$PROGRAM" proof catalog history --on 2025-12-31 > out
+test "$(grep -c ' holds ' out)" = 80000
+
+# For each of 7 holders and 50 products, some seats lapsed in each of 14 years.
+"$PROGRAM" options catalog history --on 2025-12-31 > out
+test "$(grep -c ' holds ' out)" = 4900
+
+awk 'BEGIN {
+  print "2010-07-01 T0 purchase 1 P0 v2010 for H0"
+  for (step = 1; step <= 100000; step++) print "2011-01-01 T" step, "transfer 1 of T" step - 1, "to H" step
+}' > history
+
+"$PROGRAM" proof catalog history --on 2025-12-31 > out
+test "$(grep -c ' transfer 1 of ' out)" = 100000
+grep -q 'licensed by T0$' out
