@@ -27,3 +27,22 @@ claiming more rights and claiming fewer, the program claims fewer.
 5. Seats are converted only along a path that the vendor offered on that day, at its ratio.
 6. A record that can't be true is refused, and changes nothing.
 7. Every option offered for lapsed seats can really be taken, and gives what it says.
+
+## Other rules that a user would notice
+- Records are replayed by date, and those of one day in the file's order.
+- Ids, holders, products and versions are compared exactly, including case. An order with several
+  lines needs an id for each.
+- Seats acquired from another company need that company's purchase in the history, and then a
+  transfer. Seats that were sold stay in the reports under their new holder.
+- A version can't be bought or converted to before its release date.
+- A path within one product has to lead to a higher version. Paths aren't chained in one record.
+- Upgrades and trade-ins use the same paths. One record's base seats need one holder and one ratio.
+- A ratio isn't reduced, so 4:2 converts only in fours.
+- Contracts may overlap, and a lapse ends them all. A lapse for seats that have already lapsed is
+  accepted, but one for seats that were never covered is refused.
+- A reinstatement pays only for the latest gap, so starting a new contract gives up that option.
+- Options are listed only for seats that were once covered. Seats are pooled for a conversion if
+  they have the same holder, versions and lapse date, and a path that needs more isn't listed.
+- A proof cites whole documents. If an upgrade pooled two purchases, each of its seats cites both.
+- A `--holder` or `--product` that matches no record up to the report's day is an error.
+- Seat counts, and their total, have to fit in a signed 64-bit number.
