@@ -135,7 +135,6 @@ fn use_up(edit live: List<Int>, picks: Picks) {
   claim every id, before in old live { live[id] == before - seats_from(picks, id) }
 
   for source, seats in picks {
-    invariant live.size == (old live).size
     invariant every id, before in old live {
       live[id] == before - if _rest.has(id) { 0 } else { seats_from(picks, id) }
     }
@@ -211,7 +210,6 @@ pub proof fn complete_lineage_reaches_purchases<T>(
   claim batches.is_proved_by(id, ids)
   decreases id
 
-  prove every source, _ in batches.all[id].taken { 0 <= source < id and ids.has(source) }
   prove every source, _ in batches.all[id].taken { batches.is_proved_by(source, ids) } by {
     complete_lineage_reaches_purchases(batches, ids, source)
   }
