@@ -2,58 +2,12 @@
 // days that it's covered. The model has no batches, and shares none of the ledger's rules.
 import random
 import ./batches { Ratio }
-import ./catalog { Catalog, VersionName }
-import ./days { Day, Period }
+import ./catalog { VersionName }
+import ./days { Day }
 import ./holdings
 import ./ledger { Ledger }
 import ./records { Action, BatchName, Change, Conversion, Purchase, Record, Source, Sources }
-
-// A small world, whose days are counted from 0. A version is a position in `releases`.
-const releases: List<(Text, Text, Day)> = [
-  ("Draw", "1", 0),
-  ("Draw", "2", 8),
-  ("Draw", "2.5", 22),
-  ("Draw", "3", 16),
-  ("Draw", "4", 30),
-  ("Suite", "X", 3),
-  ("Suite", "Y", 20),
-]
-
-data Route { from: Int, to: Int, takes: Int, gives: Int, first: Day = 0, last: Day = 99 }
-
-const routes: List<Route> = [
-  Route { from: 0, to: 1, takes: 1, gives: 1, last: 18 },
-  Route { from: 0, to: 3, takes: 2, gives: 1 },
-  Route { from: 1, to: 3, takes: 1, gives: 1 },
-  Route { from: 3, to: 4, takes: 1, gives: 1 },
-  Route { from: 1, to: 5, takes: 3, gives: 2, first: 12 },
-  Route { from: 5, to: 3, takes: 1, gives: 2 },
-]
-
-// Only Draw can be reinstated.
-const draw_window = 6
-
-fn name_of(version: Int) -> VersionName {
-  VersionName { product: releases[version].0, version: releases[version].1 }
-}
-
-fn small_catalog() -> Catalog {
-  var vendors = Catalog.new()
-  for version, (_, name, day) in releases {
-    vendors.add_release(name_of(version), day, name == "2.5")
-  }
-
-  for route in routes {
-    ratio = Ratio { takes: route.takes, gives: route.gives }
-    vendors.add_path(name_of(route.from), name_of(route.to), ratio, Period {
-      first: route.first,
-      last: route.last,
-    })
-  }
-
-  vendors.offer_reinstatement("Draw", :within(draw_window))
-  vendors
-}
+import ./worlds { World }
 
 data Seat {
   record: Text,
@@ -64,23 +18,18 @@ data Seat {
   purchases: Set<Text>,
 }
 
-fn Seat.may_run(self, version: Int, on: Day) -> Bool {
-  (product, _, day) = releases[version]
-  version == @license or (product == releases[@license].0 and day <= on and @covered.has(day))
-}
-
-fn released(name: VersionName, on: Day) -> Int? {
-  releases.find_where(((product, version, day)) => {
-    product == name.product and version == name.version and day <= on
-  })
+fn Seat.may_run(self, world: World, version: Int, on: Day) -> Bool {
+  day = world.releases[version].day
+  version == @license
+    or (world.product(version) == world.product(@license) and day <= on and @covered.has(day))
 }
 
 // Returns the seats after a record, or none if it should be refused.
-fn after(before: [Seat], record: Record) -> List<Seat>? {
+fn after(world: World, before: [Seat], record: Record) -> List<Seat>? {
   var seats = copy before
   match record.action {
     :purchase(Purchase { seats: count, version, holder }) => {
-      license = try released(version, record.day)
+      license = try world.released(version, record.day)
       seats.grow_by(count, Seat {
         record: record.id,
         holder,
@@ -90,14 +39,14 @@ fn after(before: [Seat], record: Record) -> List<Seat>? {
     }
     :convert(sources, conversion) => {
       base = try remove_seats(edit seats, sources)
-      seats.grow_by(conversion.seats, try converted(base, record, conversion))
+      seats.grow_by(conversion.seats, try converted(world, base, record, conversion))
     }
     :change(sources, change) => {
       var parts = List<(Text, Int)>()
       for seat in try remove_seats(edit seats, sources) {
         parts.push_unique((seat.record, seat.part))
         part = (try parts.find((seat.record, seat.part))) + 1
-        seats.push(Seat { ..try changed(seat, change, record.day), record: record.id, part })
+        seats.push(Seat { ..try changed(world, seat, change, record.day), record: record.id, part })
       }
     }
   }
@@ -121,18 +70,14 @@ fn remove_seats(edit seats: List<Seat>, sources: [Source]) -> List<Seat>? {
   removed
 }
 
-fn converted(base: [Seat], record: Record, conversion: Conversion) -> Seat? {
-  license = try released(conversion.version, record.day)
-  open = routes.filter(route => route.to == license and route.first <= record.day <= route.last)
+fn converted(world: World, base: [Seat], record: Record, conversion: Conversion) -> Seat? {
+  license = try world.released(conversion.version, record.day)
+  open = world.routes.filter(route => route.to == license and route.is_open(record.day))
   is_allowed = open.any(route => {
-    base.size % route.takes == 0
-      and base.size * route.gives == conversion.seats * route.takes
+    base.size % route.ratio.takes == 0
+      and base.size * route.ratio.gives == conversion.seats * route.ratio.takes
       and base.all(seat => {
-        open.any(
-          own => own.takes == route.takes
-            and own.gives == route.gives
-            and seat.may_run(own.from, record.day)
-        )
+        open.any(own => own.ratio == route.ratio and seat.may_run(world, own.from, record.day))
       })
   })
 
@@ -141,7 +86,7 @@ fn converted(base: [Seat], record: Record, conversion: Conversion) -> Seat? {
   Seat { record: record.id, holder: base[0].holder, license, purchases }
 }
 
-fn changed(take seat: Seat, change: Change, today: Day) -> Seat? {
+fn changed(world: World, take seat: Seat, change: Change, today: Day) -> Seat? {
   match change {
     :transfer(holder) => seat.holder = holder
     :maintenance(:contract(until)) => {
@@ -151,10 +96,13 @@ fn changed(take seat: Seat, change: Change, today: Day) -> Seat? {
     :maintenance(:reinstate(until)) => {
       last = try seat.covered.keys().max()
       gap = today - last - 1
-      if until < today or releases[seat.license].0 != "Draw" or not 0 <= gap <= draw_window {
-        return none
+      is_offered = match world.terms[world.product(seat.license)] {
+        :not_offered => false
+        :within(window) => gap <= window
+        :any_time => true
       }
 
+      if until < today or gap < 0 or not is_offered { return none }
       for day in last..=until { seat.covered.add(day) }
     }
     :maintenance(:lapse) => {
@@ -176,14 +124,14 @@ fn draw_sources(edit rng: random.Rng, seats: [Seat]) -> Sources {
   })
 }
 
-fn draw_action(edit rng: random.Rng, seats: [Seat], today: Day) -> Action {
+fn draw_action(world: World, edit rng: random.Rng, seats: [Seat], today: Day) -> Action {
   sources = draw_sources(edit rng, seats)
   holder = if rng.below(5) == 0 { "Beta" } else { "Acme" }
   until = today - 1 + rng.below(9)
   match rng.below(14) {
     0 | 1 => :purchase(Purchase {
       seats: 1 + rng.below(12),
-      version: name_of(rng.below(releases.size)),
+      version: world.releases[rng.below(world.releases.size)].name,
       holder,
     })
     2 => :change(sources, :transfer(holder))
@@ -191,42 +139,56 @@ fn draw_action(edit rng: random.Rng, seats: [Seat], today: Day) -> Action {
     7 | 8 => :change(sources, :maintenance(:reinstate(until)))
     9 => :change(sources, :maintenance(:lapse))
     else => {
-      route = routes[rng.below(routes.size)]
-      eligible = seats.filter(seat => seat.may_run(route.from, today))
-      base = if rng.below(4) == 0 { sources } else { draw_sources(edit rng, eligible) }
-      count = max(base.sum(source => source.seats) * route.gives / route.takes, 1)
-      :convert(base, Conversion { kind: :upgrade, seats: count, version: name_of(route.to) })
+      route = world.routes[rng.below(world.routes.size)]
+      eligible = seats.filter(seat => seat.may_run(world, route.from, today))
+      var base = if rng.below(4) == 0 { sources } else { draw_sources(edit rng, eligible) }
+      if rng.below(2) == 0 {
+        // Fills the last block, which a ratio such as 4:2 would seldom get by chance.
+        base[0].seats += (-base.sum(source => source.seats)).floor_mod(route.ratio.takes)
+      }
+
+      count = max(base.sum(source => source.seats) * route.ratio.gives / route.ratio.takes, 1)
+      version = world.releases[route.to].name
+      :convert(base, Conversion { kind: :upgrade, seats: count, version })
     }
   }
 }
 
-// Plays a random history into a ledger and into the model, which have to refuse the same records.
-pub fn random_ledger(seed: u64) -> Ledger {
+// Returns a ledger for the fixed catalog, and one for a random catalog.
+pub fn random_ledgers(seed: u64) -> List<Ledger> {
   var rng = random.new(seed)
+  fixed = play(World.fixed(), edit rng)
+  world = World.random(edit rng)
+  [fixed, play(world, edit rng)]
+}
+
+// Plays a random history into a ledger and into the model, which have to refuse the same records.
+fn play(world: World, edit rng: random.Rng) -> Ledger {
   last_day = 10 + rng.below(30)
-  var ledger = Ledger.new(small_catalog(), last_day), seats = List<Seat>()
+  var ledger = Ledger.new(world.catalog(), last_day), seats = List<Seat>()
   for step in 0..4 * (last_day + 1) {
-    record = Record { day: step / 4, id: "R{step}", action: draw_action(edit rng, seats, step / 4) }
+    day = step / 4
+    record = Record { day, id: "R{step}", action: draw_action(world, edit rng, seats, day) }
     var is_accepted = true
     ledger.apply(record) catch _ { is_accepted = false }
-    expected = after(seats, record)
+    expected = after(world, seats, record)
     expect is_accepted == (expected is not none)
     if expected is some(next) { seats = next }
   }
 
-  expect_same_holdings(ledger, seats)
+  expect_same_holdings(world, ledger, seats)
   ledger
 }
 
-fn expect_same_holdings(ledger: Ledger, seats: [Seat]) {
+fn expect_same_holdings(world: World, ledger: Ledger, seats: [Seat]) {
   var expected = Map<(Text, VersionName), List<Seat>>()
   for seat in seats {
     var highest = seat.license
-    for version in highest..releases.size {
-      if seat.may_run(version, ledger.day) { highest = version }
+    for version in highest..world.releases.size {
+      if seat.may_run(world, version, ledger.day) { highest = version }
     }
 
-    expected.get_or_insert((seat.holder, name_of(highest)), []).push(seat)
+    expected.get_or_insert((seat.holder, world.releases[highest].name), []).push(seat)
   }
 
   report = holdings.list(ledger)
@@ -239,12 +201,13 @@ fn expect_same_holdings(ledger: Ledger, seats: [Seat]) {
   }
 }
 
-test "the ledger agrees with the model" (seed: u64) { _ = random_ledger(seed) }
+test "the ledger agrees with the model" (seed: u64) { _ = random_ledgers(seed) }
 
 test "the random histories get every kind of record accepted" {
+  which = each(0, 1)
   var actions = List<Action>()
   for seed in 0..50 {
-    ledger = random_ledger(u64(seed))
+    ledger = random_ledgers(u64(seed))[which]
     for id in 0..ledger.batches.all.size { actions.push(ledger.record(id).action) }
   }
 
@@ -252,4 +215,20 @@ test "the random histories get every kind of record accepted" {
   expect actions.count(action => action is :change(_, :maintenance(:reinstate(_)))) >= 10
   expect actions.count(action => action is :change(_, :maintenance(:lapse))) >= 10
   expect actions.count(action => action is :change(_, :transfer(_))) >= 10
+}
+
+test "the random catalogs get seats converted at 4:2, and reinstated with no deadline" {
+  var unreduced = 0, any_time = 0
+  for seed in 0..50 {
+    ledger = random_ledgers(u64(seed))[1]
+    for id, batch in ledger.batches.all {
+      if batch.origin == :conversion(Ratio { takes: 4, gives: 2 }) { unreduced += 1 }
+      terms = ledger.vendors.product(batch.details.rights.license.product).reinstatement
+      is_reinstated = ledger.record(id).action is :change(_, :maintenance(:reinstate(_)))
+      if is_reinstated and terms is :any_time { any_time += 1 }
+    }
+  }
+
+  expect unreduced >= 10
+  expect any_time >= 10
 }
