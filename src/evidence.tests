@@ -1,4 +1,4 @@
-import ./model { random_ledgers }
+import ./model { random_stories }
 import ./samples { replayed }
 
 test "a version is credited to the contract that ran when it came out, and not to one cut short" {
@@ -13,7 +13,7 @@ test "a version is credited to the contract that ran when it came out, and not t
 }
 
 test "every grant cites a document in the lineage that could have given it" (seed: u64) {
-  ledger = random_ledgers(seed)[each(0, 1)]
+  ledger = random_stories(seed)[each(0, 1)].ledger
   for id, batch in ledger.batches.all {
     found = of(ledger, id)
     for grant in found.grants {

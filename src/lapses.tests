@@ -1,4 +1,4 @@
-import ./model { random_ledgers }
+import ./model { random_stories }
 import ./records { Action, Conversion, Purchase, Record, Source, Sources }
 import ./samples { day, replayed }
 
@@ -78,7 +78,7 @@ fn outcome(take ledger: Ledger, action: Action) -> Set<Version> {
 }
 
 test "every option can be taken, and gives what it says" (seed: u64) {
-  ledger = random_ledgers(seed)[each(0, 1)]
+  ledger = random_stories(seed)[each(0, 1)].ledger
   for lapse in list(ledger) {
     all = sources(ledger, lapse, lapse.seats)
     reinstate = Action.change(all, :maintenance(:reinstate(ledger.day)))

@@ -1,6 +1,11 @@
 // These tests run the real main on a simulated machine.
+import random
 import tasks
 import server/scenarios { CommandResult, run_command, start_command, write_file }
+import ./days { Day }
+import ./model { Story, random_stories }
+import ./model_files
+import ./records { Record }
 
 const catalog_bytes: [u8] = embed "../example/catalog.txt"
 const history_bytes: [u8] = embed "../example/history.txt"
@@ -175,5 +180,75 @@ test "damaged input doesn't crash or hang the program" (position: u16, new_byte:
       catalog_bytes.utf8_lossy(),
       damaged(history_bytes, position, new_byte),
     ) catch _ {}
+  })
+}
+
+// Returns the records' positions in a random order, except that those of one day keep theirs.
+fn jumbled(edit rng: random.Rng, records: [Record]) -> List<Int> {
+  var order = List<Int>()
+  for step, record in records {
+    earliest = (order.find_last_where(other => records[other].day == record.day) else -1) + 1
+    order.insert(rng.between(earliest, order.size), step)
+  }
+
+  order
+}
+
+// Returns the rows that the model expects in the report of seats, with one space between words.
+fn model_rows(story: Story, day: Day) -> List<Text> {
+  world = story.world
+  groups = story.seats_on(day).group_by(seat => {
+    (seat.holder, world.releases[seat.license].name.product, -seat.highest(world, day))
+  })
+
+  ids = story.accepted().map(record => copy record.id)
+  groups.keys().sorted().map(key => {
+    seats = groups[key]
+    maintained = seats.count(seat => seat.covered.has(day))
+    purchases = ids.filter(id => seats.any(seat => seat.purchases.has(id))).join(", ")
+    "{key.0} {world.releases[-key.2].name} {seats.size} {maintained} {purchases}"
+  })
+}
+
+test "the command reports the model's seats on any day, from a jumbled file" (seed: u64)
+    with scenarios {
+  scenarios.run(main, autostart: false, () => {
+    var rng = random.stream(seed, 1)
+    for story in random_stories(seed) {
+      records = story.accepted()
+      order = jumbled(edit rng, records)
+      write_file("catalog", model_files.catalog_text(story.world))
+      write_file("history", model_files.history_text(order.map(step => copy records[step])))
+      day = rng.below(story.ledger.day + 10)
+      answer = run_command("seats catalog history --on {days.text(day)}")
+      expect answer.exit_code == 0
+      rows = answer.stdout.lines().map(line => line.words().list().join(" "))
+      expected = model_rows(story, day)
+      if expected.is_empty() {
+        expect rows == ["No seats on {days.text(day)}"]
+      } else {
+        expect rows[3..] == expected
+      }
+    }
+  })
+}
+
+test "the command refuses the lines that the model does, in a jumbled file" (seed: u64)
+    with scenarios {
+  scenarios.run(main, autostart: false, () => {
+    var rng = random.stream(seed, 1)
+    for story in random_stories(seed) {
+      order = jumbled(edit rng, story.records)
+      write_file("catalog", model_files.catalog_text(story.world))
+      write_file("history", model_files.history_text(order.map(step => copy story.records[step])))
+      answer = run_command("seats catalog history")
+      expect answer.exit_code == 1 and answer.stdout == ""
+      expected = story.refused.map(step => {
+        line = order.find(step) else panic("every record is in the file")
+        "history:{line + 1}: {story.records[step].id}"
+      })
+
+      expect answer.stderr.lines().map(line => "{line.cut_text(" is refused: ").0}") == expected
+    }
   })
 }

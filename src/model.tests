@@ -2,14 +2,15 @@
 // days that it's covered. The model has no batches, and shares none of the ledger's rules.
 import random
 import ./batches { Ratio }
-import ./catalog { VersionName }
 import ./days { Day }
 import ./holdings
 import ./ledger { Ledger }
-import ./records { Action, BatchName, Change, Conversion, Purchase, Record, Source, Sources }
+import ./records {
+  Action, BatchName, Change, Conversion, ConversionKind, Purchase, Record, Source, Sources,
+}
 import ./worlds { World }
 
-data Seat {
+pub data Seat {
   record: Text,
   part: Int = 1,
   holder: Text,
@@ -18,10 +19,20 @@ data Seat {
   purchases: Set<Text>,
 }
 
-fn Seat.may_run(self, world: World, version: Int, on: Day) -> Bool {
+pub fn Seat.may_run(self, world: World, version: Int, on: Day) -> Bool {
   day = world.releases[version].day
   version == @license
     or (world.product(version) == world.product(@license) and day <= on and @covered.has(day))
+}
+
+pub fn Seat.versions(self, world: World, on: Day) -> List<Int> {
+  List
+    .filled_by(world.releases.size, version => version)
+    .filter(version => @may_run(world, version, on))
+}
+
+pub fn Seat.highest(self, world: World, on: Day) -> Int {
+  @versions(world, on).max() else panic("a seat may run its license")
 }
 
 // Returns the seats after a record, or none if it should be refused.
@@ -125,8 +136,11 @@ fn draw_sources(edit rng: random.Rng, seats: [Seat]) -> Sources {
 }
 
 fn draw_action(world: World, edit rng: random.Rng, seats: [Seat], today: Day) -> Action {
-  sources = draw_sources(edit rng, seats)
-  holder = if rng.below(5) == 0 { "Beta" } else { "Acme" }
+  // Left to chance, few reinstatements and lapses would name seats that were ever covered.
+  once_covered = seats.filter(seat => not seat.covered.is_empty())
+  is_aimed = rng.below(2) == 0 and not once_covered.is_empty()
+  sources = draw_sources(edit rng, if is_aimed { once_covered[..] } else { seats })
+  holder = if rng.below(5) == 0 { "Bo's Lab" } else { "Acme" }
   until = today - 1 + rng.below(9)
   match rng.below(14) {
     0 | 1 => :purchase(Purchase {
@@ -149,13 +163,22 @@ fn draw_action(world: World, edit rng: random.Rng, seats: [Seat], today: Day) ->
 
       count = max(base.sum(source => source.seats) * route.ratio.gives / route.ratio.takes, 1)
       version = world.releases[route.to].name
-      :convert(base, Conversion { kind: :upgrade, seats: count, version })
+      :convert(base, Conversion { kind: ConversionKind.all[rng.below(2)], seats: count, version })
     }
   }
 }
 
-// Returns a ledger for the fixed catalog, and one for a random catalog.
-pub fn random_ledgers(seed: u64) -> List<Ledger> {
+// A random history, and what the model and the ledger made of it.
+pub data Story {
+  world: World,
+  records: List<Record> = [],  // by date
+  refused: List<Int> = [],     // positions in `records`
+  seats: List<Seat> = [],
+  ledger: Ledger,
+}
+
+// Returns a story in the fixed catalog, and one in a random catalog.
+pub fn random_stories(seed: u64) -> List<Story> {
   var rng = random.new(seed)
   fixed = play(World.fixed(), edit rng)
   world = World.random(edit rng)
@@ -163,33 +186,56 @@ pub fn random_ledgers(seed: u64) -> List<Ledger> {
 }
 
 // Plays a random history into a ledger and into the model, which have to refuse the same records.
-fn play(world: World, edit rng: random.Rng) -> Ledger {
+fn play(world: World, edit rng: random.Rng) -> Story {
   last_day = 10 + rng.below(30)
-  var ledger = Ledger.new(world.catalog(), last_day), seats = List<Seat>()
+  var story = Story { world, ledger: Ledger.new(world.catalog(), last_day) }, ids = Set<Text>()
   for step in 0..4 * (last_day + 1) {
     day = step / 4
-    record = Record { day, id: "R{step}", action: draw_action(world, edit rng, seats, day) }
+    id = "R{if rng.below(30) == 0 { rng.below(step + 1) } else { step }}"
+    record = Record { day, id, action: draw_action(world, edit rng, story.seats, day) }
     var is_accepted = true
-    ledger.apply(record) catch _ { is_accepted = false }
-    expected = after(world, seats, record)
-    expect is_accepted == (expected is not none)
-    if expected is some(next) { seats = next }
+    story.ledger.apply(record) catch _ { is_accepted = false }
+    if not ids.has(id) and after(world, story.seats, record) is some(next) {
+      expect is_accepted
+      story.seats = next
+      ids.add(id)
+    } else {
+      expect not is_accepted
+      story.refused.push(step)
+    }
+
+    story.records.push(record)
   }
 
-  expect_same_holdings(world, ledger, seats)
-  ledger
+  expect_same_holdings(world, story.ledger, story.seats)
+  story
+}
+
+pub fn Story.accepted(self) -> List<Record> {
+  var accepted = List<Record>()
+  for step, record in @records {
+    if not @refused.has(step) { accepted.push(record) }
+  }
+
+  accepted
+}
+
+// Returns the model's seats at the end of any day.
+pub fn Story.seats_on(self, day: Day) -> List<Seat> {
+  var seats = List<Seat>()
+  for record in @accepted() {
+    if record.day <= day {
+      seats = after(@world, seats, record) else panic("it was accepted")
+    }
+  }
+
+  seats
 }
 
 fn expect_same_holdings(world: World, ledger: Ledger, seats: [Seat]) {
-  var expected = Map<(Text, VersionName), List<Seat>>()
-  for seat in seats {
-    var highest = seat.license
-    for version in highest..world.releases.size {
-      if seat.may_run(world, version, ledger.day) { highest = version }
-    }
-
-    expected.get_or_insert((seat.holder, world.releases[highest].name), []).push(seat)
-  }
+  expected = seats.group_by(seat => {
+    (seat.holder, world.releases[seat.highest(world, ledger.day)].name)
+  })
 
   report = holdings.list(ledger)
   expect report.size == expected.size
@@ -199,15 +245,26 @@ fn expect_same_holdings(world: World, ledger: Ledger, seats: [Seat]) {
     expect holding.maintained == same.count(seat => seat.covered.has(ledger.day))
     expect Set.of(holding.purchases(ledger)) == Set.of(same.flat_map(seat => seat.purchases.keys()))
   }
+
+  // The highest version can hide a lower one that's missing, or one that shouldn't be there.
+  for id, live in ledger.batches.live {
+    name = ledger.entitlement(id).name
+    same = seats.filter(seat => seat.record == name.record and seat.part == (name.part else 1))
+    expect live == same.size
+    if same.first() is some(seat) {
+      expect ledger.versions(id).map(version => ledger.vendors.name(version))
+        == seat.versions(world, ledger.day).map(version => world.releases[version].name)
+    }
+  }
 }
 
-test "the ledger agrees with the model" (seed: u64) { _ = random_ledgers(seed) }
+test "the ledger agrees with the model" (seed: u64) { _ = random_stories(seed) }
 
 test "the random histories get every kind of record accepted" {
   which = each(0, 1)
   var actions = List<Action>()
   for seed in 0..50 {
-    ledger = random_ledgers(u64(seed))[which]
+    ledger = random_stories(u64(seed))[which].ledger
     for id in 0..ledger.batches.all.size { actions.push(ledger.record(id).action) }
   }
 
@@ -220,7 +277,7 @@ test "the random histories get every kind of record accepted" {
 test "the random catalogs get seats converted at 4:2, and reinstated with no deadline" {
   var unreduced = 0, any_time = 0
   for seed in 0..50 {
-    ledger = random_ledgers(u64(seed))[1]
+    ledger = random_stories(u64(seed))[1].ledger
     for id, batch in ledger.batches.all {
       if batch.origin == :conversion(Ratio { takes: 4, gives: 2 }) { unreduced += 1 }
       terms = ledger.vendors.product(batch.details.rights.license.product).reinstatement

@@ -19,7 +19,7 @@ pub fn World.released(self, name: VersionName, on: Day) -> Int? {
   @releases.find_where(release => release.name == name and release.day <= on)
 }
 
-fn World.is_backport(self, version: Int) -> Bool {
+pub fn World.is_backport(self, version: Int) -> Bool {
   @releases[version..].any(higher => {
     higher.name.product == @product(version) and higher.day < @releases[version].day
   })

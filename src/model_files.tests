@@ -1,0 +1,83 @@
+// Writes the model's catalogs and histories as a user would.
+import ./catalog { VersionName }
+import ./catalog_file
+import ./days
+import ./history_file
+import ./model { random_stories }
+import ./records { Action, Record, Source }
+import ./worlds { World }
+
+fn quoted(name: Str) -> Text {
+  if name.has(' ') or name.has('\'') { "\"{name}\"" } else { name }
+}
+
+fn version_text(name: VersionName) -> Text { "{quoted(name.product)} {quoted(name.version)}" }
+
+pub fn catalog_text(world: World) -> Text {
+  var text = ""
+  for version, release in world.releases {
+    mark = if world.is_backport(version) { " backport" } else { "" }
+    text += "release {version_text(release.name)} {days.text(release.day)}{mark}\n"
+  }
+
+  for route in world.routes {
+    text += "path {version_text(world.releases[route.from].name)}"
+    text += " to {version_text(world.releases[route.to].name)}"
+    if (route.ratio.takes, route.ratio.gives) != (1, 1) {
+      text += " at {route.ratio.takes}:{route.ratio.gives}"
+    }
+
+    if route.first is some(first) { text += " from {days.text(first)}" }
+    if route.last is some(last) { text += " until {days.text(last)}" }
+    text += "\n"
+  }
+
+  for product, terms in world.terms {
+    match terms {
+      :not_offered => {}
+      :within(window) => text += "reinstate {quoted(product)} within {window} days\n"
+      :any_time => text += "reinstate {quoted(product)} anytime\n"
+    }
+  }
+
+  text
+}
+
+fn sources_text(sources: [Source]) -> Text {
+  sources
+    .map(source => {
+      part: Text = if source.from.part is some(number) { " part {number}" } else { "" }
+      "{source.seats} of {source.from.record}{part}"
+    })
+    .join(" and ")
+}
+
+fn action_text(action: Action) -> Text {
+  match action {
+    :purchase(bought) =>
+      "purchase {bought.seats} {version_text(bought.version)} for {quoted(bought.holder)}"
+    :convert(base, made) => {
+      verb = if made.kind is :upgrade { "upgrade" } else { "trade-in" }
+      "{verb} {sources_text(base)} to {made.seats} {version_text(made.version)}"
+    }
+    :change(sources, :transfer(holder)) => "transfer {sources_text(sources)} to {quoted(holder)}"
+    :change(sources, :maintenance(:contract(until))) =>
+      "maintain {sources_text(sources)} until {days.text(until)}"
+    :change(sources, :maintenance(:reinstate(until))) =>
+      "reinstate {sources_text(sources)} until {days.text(until)}"
+    :change(sources, :maintenance(:lapse)) => "lapse {sources_text(sources)}"
+  }
+}
+
+pub fn history_text(records: [Record]) -> Text {
+  records
+    .map(record => "{days.text(record.day)} {record.id} {action_text(record.action)}")
+    .join("\n")
+}
+
+test "a catalog and a history read back as they were written" (seed: u64) {
+  for story in random_stories(seed) {
+    expect catalog_file.parse(catalog_text(story.world)) == story.world.catalog()
+    expect history_file.parse(history_text(story.records)).records == story.records
+  }
+}
