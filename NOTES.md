@@ -45,4 +45,5 @@ claiming more rights and claiming fewer, the program claims fewer.
   they have the same holder, versions and lapse date, and a path that needs more isn't listed.
 - A proof cites whole documents. If an upgrade pooled two purchases, each of its seats cites both.
 - A `--holder` or `--product` that matches no record up to the report's day is an error.
-- Seat counts, and their total, have to fit in a signed 64-bit number.
+- Seat counts, and their total, have to fit in a signed 64-bit number. An option that would break
+  that limit isn't listed.

@@ -81,6 +81,9 @@ pub fn Ratio.convert(self, base: Int) -> Seats? {
 
 pub fn Batches.new() -> Batches<T> { Batches {} }
 
+// Returns how many more live seats could be counted.
+pub fn Batches.room(self) -> Int { Int.max_value() - @total_live }
+
 pub fn Batches.purchase(edit self, seats: Seats, take details: T) {
   claim fails == (old @total_live + seats > Int.max_value())
   claim if fails { identical(self, old self) }

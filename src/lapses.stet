@@ -62,7 +62,7 @@ fn describe(ledger: Ledger, day: Day, ids: [BatchId]) -> Lapse {
 
   for exchange in exchanges(ledger, rights, highest, seats) { options.push(:convert(exchange)) }
   newest = highest_since(ledger, highest, days.all_time.first)
-  if newest != highest { options.push(:buy(newest)) }
+  if newest != highest and seats <= ledger.batches.room() { options.push(:buy(newest)) }
   options.push(:new_contract)
   Lapse { day, seats, batches: ids, highest, deadline, options }
 }
@@ -85,6 +85,7 @@ fn exchanges(ledger: Ledger, rights: Rights, highest: Version, owned: Seats) -> 
     if not is_gain or ledger.vendors.release(offer.to).day > ledger.day { continue }
     base = owned - owned % offer.ratio.takes
     seats = offer.ratio.convert(base) else continue
+    if seats - base > ledger.batches.room() { continue }
 
     // Paths from several of the seats' versions may offer the same, until different days.
     exchange = Exchange { base, seats, to: offer.to, ratio: offer.ratio, last_day: offer.last_day }

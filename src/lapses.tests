@@ -79,6 +79,16 @@ test "an offer that two paths make lasts until the later one closes" {
   expect found.filter(e => e.to == draw(4)).map(e => e.last_day) == [day("2017-12-31")]
 }
 
+test "an option isn't offered if the ledger would have too many seats to take it" {
+  // Doubling the 8 lapsed seats adds 8 to the 17, and so does buying new ones.
+  room = each(7, 8)
+  history = "{lapsed}\n2015-01-01 Z purchase {Int.max_value() - 17 - room} Suite X for Beta"
+  lapse = list(with_paths("path Draw 2 to Draw 4 at 1:2", history, "2017-01-01"))[0]
+  expect exchanges_of(lapse).any(e => e.to == draw(4)) == (room == 8)
+  expect lapse.options.has(:buy(draw(4))) == (room == 8)
+  expect exchanges_of(lapse).any(e => e.to == draw(3))
+}
+
 // Names the first `count` of a lapse's seats.
 fn sources(ledger: Ledger, lapse: Lapse, count: Int) -> Sources {
   var found = List<Source>(), needed = count
