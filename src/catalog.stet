@@ -85,11 +85,27 @@ pub fn Catalog.offer_reinstatement(edit self, product_name: Str, terms: Reinstat
 }
 
 pub fn Catalog.find(self, name: VersionName) -> Version? {
+  claim if result is some(version) { @is_named(version, name) }
+  claim every version: Version {
+    if @is_named(version, name) { result is not none }
+  }
+
   product = try @products.position(name.product)
   Version { product, rank: try @product(product).releases.find_where(r => r.name == name.version) }
 }
 
 pub spec fn Catalog.has_product(self, id: Int) -> Bool { 0 <= id < @products.size }
+
+pub spec fn Catalog.has(self, version: Version) -> Bool {
+  @has_product(version.product)
+    and 0 <= version.rank < @products.value_at(version.product).releases.size
+}
+
+pub spec fn Catalog.is_named(self, version: Version, name: VersionName) -> Bool {
+  @has(version)
+    and @products.key_at(version.product) == name.product
+    and @products.value_at(version.product).releases[version.rank].name == name.version
+}
 
 pub fn Catalog.product(self, id: Int) -> read Product { @products.value_at(id) }
 
@@ -99,5 +115,7 @@ pub fn Catalog.releases(self, version: Version) -> [Release] { @product(version.
 pub fn Catalog.release(self, version: Version) -> read Release { @releases(version)[version.rank] }
 
 pub fn Catalog.name(self, version: Version) -> VersionName {
+  claim @is_named(version, result)
+
   VersionName { product: @products.key_at(version.product), version: @release(version).name }
 }

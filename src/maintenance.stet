@@ -18,12 +18,26 @@ pub table MaintenanceProblem | message: Str {
 
 // Returns the day that coverage ran out, if it has by `day`.
 pub fn lapsed_on(coverage: Coverage, day: Day) -> Day? {
+  claim (result is not none) == (coverage.last_day() is some(end) and end < day)
+  claim if result is some(lapse) {
+    coverage.covers(lapse - 1) and every later: Int { later < lapse or not coverage.covers(later) }
+  }
+
   last = try coverage.last_day()
   if last < day { last + 1 } else { none }
 }
 
+// Whether the vendor's terms let a customer pay on `day` for a gap that began on `lapse`.
+pub spec fn reaches_back(terms: Reinstatement, day: Int, lapse: Int) -> Bool {
+  terms is :any_time or (terms is :within(window) and day - lapse <= window)
+}
+
 // Returns the last day on which coverage that ran out on `lapse` can be reinstated.
 pub fn reinstatement_deadline(terms: Reinstatement, lapse: Day) -> Day? {
+  claim every day: Day {
+    (result is some(last) and day <= last) == reaches_back(terms, day, lapse)
+  }
+
   match terms {
     :not_offered => none
     :within(window) => Day.of(lapse + window) else days.all_time.last
@@ -31,18 +45,44 @@ pub fn reinstatement_deadline(terms: Reinstatement, lapse: Day) -> Day? {
   }
 }
 
+// Whether this can happen on `day` to seats that have this coverage.
+pub spec fn is_allowed(
+  coverage: Coverage,
+  event: Maintenance,
+  day: Day,
+  terms: Reinstatement,
+) -> Bool {
+  match event {
+    :contract(until) => day <= until
+    :reinstate(until) => day <= until
+      and (every period in coverage.periods { period.last < day })
+      and any period in coverage.periods { reaches_back(terms, day, period.last + 1) }
+    :lapse => coverage.periods.size > 0
+  }
+}
+
+// Whether an event on `day` pays for the day `other`, of seats that had this coverage.
+pub spec fn pays_for(coverage: Coverage, event: Maintenance, day: Day, other: Int) -> Bool {
+  match event {
+    :contract(until) => day <= other <= until
+    :reinstate(until) => other <= until and every period in coverage.periods { period.last < other }
+    :lapse => false
+  }
+}
+
+// Whether `after` has just the days that the event pays for, and those of `before` that it leaves.
+pub spec fn leads_to(before: Coverage, event: Maintenance, day: Day, after: Coverage) -> Bool {
+  every other: Int {
+    after.covers(other)
+      == (pays_for(before, event, day, other)
+        or (before.covers(other) and (event is not :lapse or other < day)))
+  }
+}
+
 // Returns the coverage after something happens to it on `day`.
 pub fn apply(coverage: Coverage, event: Maintenance, day: Day, terms: Reinstatement) -> Coverage {
-  claim if succeeds {
-    every other: Int {
-      result.covers(other) == match event {
-        :contract(until) => coverage.covers(other) or day <= other <= until
-        :reinstate(until) =>
-          coverage.covers(other) or (coverage.last_day() is some(last) and last < other <= until)
-        :lapse => coverage.covers(other) and other < day
-      }
-    }
-  }
+  claim succeeds == is_allowed(coverage, event, day, terms)
+  claim if succeeds { leads_to(coverage, event, day, result) }
 
   // Nothing takes away a past day, and so nothing takes away a version that was granted.
   claim if succeeds {
