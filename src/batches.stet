@@ -111,6 +111,53 @@ pub fn Batches.split(edit self, source: BatchId, seats: Seats, take details: T) 
   @live.push(seats)
 }
 
+// Some of a batch's seats, and the details that they'll have once they're split off.
+pub data Part<T> { source: BatchId, seats: Seats, details: T }
+
+// Makes a batch of each part, in order. Each has to come from a different batch.
+pub fn Batches.split_each(edit self, take parts: List<Part<T>>) {
+  proved require every part in parts {
+    0 <= part.source < @live.size and part.seats <= @live[part.source]
+  }
+
+  proved require every at, part in parts {
+    every earlier in 0..at { parts[earlier].source != part.source }
+  }
+
+  claim @extends(old self) and @total_live == old @total_live
+  claim @all.size == (old @all).size + (old parts).size
+  claim every id in (old @all).size..@all.size {
+    @all[id].is_split_for((old parts)[id - (old @all).size])
+  }
+
+  for at, part in take parts {
+    invariant @extends(old self) and @total_live == old @total_live
+    invariant @all.size == (old @all).size + at
+    invariant every id in (old @all).size..@all.size {
+      @all[id].is_split_for((old parts)[id - (old @all).size])
+    }
+
+    invariant every later in at..(old parts).size {
+      (old parts)[later].seats <= @live[(old parts)[later].source]
+    }
+
+    @split(part.source, part.seats, part.details)
+  }
+}
+
+pub spec fn Batch.is_split_for(self, part: Part<T>) -> Bool {
+  @origin is :split
+    and @seats == part.seats
+    and identical(@details, part.details)
+    and every source, _ in @taken { source == part.source }
+}
+
+// Whether all the batches of `before` are still here, as they were made.
+pub spec fn Batches.extends(self, before: Batches<T>) -> Bool {
+  before.all.size <= @all.size
+    and every id in 0..before.all.size { identical(@all[id], before.all[id]) }
+}
+
 // Uses up the base seats, and makes one new batch of the `seats` that they convert to.
 pub fn Batches.convert(edit self, base: Picks, ratio: Ratio, seats: Seats, take details: T) {
   proved require are_live(base, @live) and is_accounted_for(seats, :conversion(ratio), base)

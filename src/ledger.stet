@@ -1,9 +1,10 @@
 // Replays a history, one record at a time, into batches of seats.
-import ./batches { Batch, BatchId, Batches, Picks, Ratio, Seats, are_live }
+import ./batches { Batch, BatchId, Batches, Part, Picks, Ratio, Seats, are_live }
 import ./catalog { Catalog, Version, VersionName }
-import ./conversions { may_convert }
+import ./conversions
 import ./days { Day }
 import ./maintenance
+import ./provenance { follows, is_made_by, is_open_to }
 import ./records { BatchName, Change, Conversion, Purchase, Record, Refusal, Shortage, Sources }
 import ./rights { Rights }
 
@@ -28,18 +29,40 @@ pub type Ledger {
     }
   }
 
-spec fn follows(batch: Batch<Entitlement>, base: Rights, vendors: Catalog) -> Bool {
-  license = batch.details.rights.license
-  match batch.origin {
-    :purchase => false
-    :split => license == base.license
-    :conversion(ratio) => is_open_to(base, license, ratio, batch.details.since, vendors)
+  // Every batch is one of an accepted record's, and is what that record says.
+  claim every id, batch in @batches.all {
+    @entries.get(batch.details.name.record) is some(entry)
+      and entry.first_batch <= id < entry.first_batch + entry.parts
+      and is_made_by(batch, entry.record, @vendors)
   }
+
+  claim every id, entry in @entries { entry.record.id == id and entry.has_batches(@batches.all) }
+
+// A record makes at least one batch, and a purchase or a conversion makes just one.
+spec fn Entry.has_batches(self, all: [Batch<Entitlement>]) -> Bool {
+  0 <= @first_batch < @first_batch + @parts <= all.size
+    and (@parts == 1 or @record.action is :change(_, _))
+    and every id in @first_batch..@first_batch + @parts {
+      all[id].details.name.record == @record.id
+    }
 }
 
-spec fn is_open_to(base: Rights, to: Version, ratio: Ratio, day: Day, vendors: Catalog) -> Bool {
-  vendors.has_product(base.license.product)
-    and may_convert(base, vendors.releases(base.license), to, ratio, day)
+// Returns the accepted record that has this id.
+pub spec fn Ledger.accepted(self, id: Text) -> Record? {
+  if @entries.get(id) is some(entry) { entry.record } else { none }
+}
+
+// Whether this is the ledger `before` with one more record, and no new batches but that record's.
+pub spec fn Ledger.adds(self, before: Ledger, record: Record) -> Bool {
+  identical(@vendors, before.vendors)
+    and @day == before.day
+    and before.accepted(record.id) is none
+    and @accepted(record.id) == record
+    and (every id: Text { id == record.id or @accepted(id) == before.accepted(id) })
+    and @batches.extends(before.batches)
+    and every id in before.batches.all.size..@batches.all.size {
+      @batches.all[id].details.name.record == record.id
+    }
 }
 
 // `index` is the record's position in the list that was given to `replay`.
@@ -71,6 +94,7 @@ pub fn Ledger.new(take vendors: Catalog, day: Day) -> Ledger {
 // Adds a record, which can't be dated before the previous one or after the ledger's day.
 pub fn Ledger.apply(edit self, record: Record) fails Refusal {
   claim if fails { identical(self, old self) }
+  claim if succeeds { @adds(old self, record) }
 
   if not @latest_day() <= record.day <= @day { fail Refusal.out_of_order }
   if @entries.has(record.id) { fail Refusal.repeated_id }
@@ -82,15 +106,15 @@ pub fn Ledger.apply(edit self, record: Record) fails Refusal {
     :change(sources, change) => @change(record, @pick(sources), change)
   }
 
-  parts = @batches.all.size - first_batch
-  @entries[record.id] = Entry { record, first_batch, parts }
-  @note_taker(record.id, first_batch)
+  note_taker(edit @entries, record.id, @batches.all, first_batch)
 }
 
 pub fn Ledger.entitlement(self, id: BatchId) -> read Entitlement { @batches.all[id].details }
 
 // Returns the record that made a batch.
 pub fn Ledger.record(self, id: BatchId) -> read Record {
+  claim @accepted(result.id) == result and is_made_by(@batches.all[id], result, @vendors)
+
   @entries[@entitlement(id).name.record].record
 }
 
@@ -111,8 +135,13 @@ fn Ledger.latest_day(self) -> Day {
   @entries.value_at(@entries.size - 1).record.day
 }
 
+spec fn Ledger.may_be_next(self, record: Record) -> Bool { not @entries.has(record.id) }
+
 fn Ledger.purchase(edit self, record: Record, purchase: Purchase) {
+  proved require @may_be_next(record) and record.action == :purchase(purchase)
+
   claim if fails { identical(self, old self) }
+  claim if succeeds { @adds(old self, record) }
 
   rights = Rights.new(@released_version(purchase.version, record.day))
   entitlement = Entitlement {
@@ -123,6 +152,7 @@ fn Ledger.purchase(edit self, record: Record, purchase: Purchase) {
   }
 
   @batches.purchase(purchase.seats, entitlement) catch _ { fail Refusal.too_many_seats }
+  @entries[record.id] = Entry { record, first_batch: @batches.all.size - 1, parts: 1 }
 }
 
 fn Ledger.released_version(self, name: VersionName, day: Day) -> Version {
@@ -132,9 +162,11 @@ fn Ledger.released_version(self, name: VersionName, day: Day) -> Version {
 }
 
 fn Ledger.convert(edit self, record: Record, base: Picks, conversion: Conversion) {
+  proved require @may_be_next(record) and record.action is :convert(_, own) and own == conversion
   proved require are_live(base, @batches.live) and base.size > 0
 
   claim if fails { identical(self, old self) }
+  claim if succeeds { @adds(old self, record) }
 
   target = @released_version(conversion.version, record.day)
   holder = @entitlement(base.key_at(0)).holder
@@ -155,6 +187,8 @@ fn Ledger.convert(edit self, record: Record, base: Picks, conversion: Conversion
   @batches.convert(base, ratio, conversion.seats, entitlement) catch _ {
     fail Refusal.too_many_seats
   }
+
+  @entries[record.id] = Entry { record, first_batch: @batches.all.size - 1, parts: 1 }
 }
 
 // Returns the ratios at which all of the base seats could be converted to the target.
@@ -203,49 +237,42 @@ fn Ledger.ratios(self, id: BatchId, target: Version, day: Day) -> List<Ratio> {
 
 // Splits the picked seats off each of their batches.
 fn Ledger.change(edit self, record: Record, picks: Picks, change: Change) {
-  proved require are_live(picks, @batches.live)
+  proved require @may_be_next(record) and record.action is :change(_, own) and own == change
+  proved require are_live(picks, @batches.live) and picks.size > 0
 
   claim if fails { identical(self, old self) }
+  claim if succeeds { @adds(old self, record) }
   claim @batches.total_live == (old @batches).total_live
 
   // Any of the batches may refuse the change, so all are worked out before one is split.
-  var parts = Map<BatchId, Entitlement>()
-  for source, _ in picks {
-    invariant every id, _ in picks {
-      _rest.has(id) or (parts.get(id) is some(part) and @keeps_license(id, part))
+  var parts = List<Part<Entitlement>>()
+  for at in 0..picks.size {
+    invariant parts.size == at
+    invariant every done, part in parts {
+      part.source == picks.key_at(done)
+        and part.seats == picks.value_at(done)
+        and part.details.name.record == record.id
+        and part.details.since == record.day
+        and @keeps_license(part.source, part.details)
     }
 
-    part: Int? = if picks.size > 1 { parts.size + 1 } else { none }
-    parts[source] = Entitlement {
+    source = picks.key_at(at)
+    details = Entitlement {
       ..@changed(source, change, record.day),
-      name: BatchName { record: record.id, part },
+      name: BatchName { record: record.id, part: if picks.size > 1 { at + 1 } else { none } },
       since: record.day,
     }
+
+    parts.push(Part { source, seats: picks.value_at(at), details })
   }
 
-  for source, seats in picks {
-    invariant every id, count in picks {
-      if _rest.has(id) {
-        0 <= id < @batches.live.size
-          and count <= @batches.live[id]
-          and parts.get(id) is some(part)
-          and @keeps_license(id, part)
-      }
-    }
-
-    @split(source, seats, parts[source])
-  }
+  first_batch = @batches.all.size
+  @batches.split_each(parts)
+  @entries[record.id] = Entry { record, first_batch, parts: picks.size }
 }
 
 spec fn Ledger.keeps_license(self, source: BatchId, part: Entitlement) -> Bool {
   @batches.all.get(source) is some(batch) and part.rights.license == batch.details.rights.license
-}
-
-fn Ledger.split(edit self, source: BatchId, seats: Seats, take part: Entitlement) {
-  proved require 0 <= source < @batches.live.size and seats <= @batches.live[source]
-  proved require @keeps_license(source, part)
-
-  @batches.split(source, seats, part)
 }
 
 // Returns what a batch's seats would be entitled to after a change.
@@ -300,11 +327,35 @@ fn Entry.batch_range(self, part: Int?) -> (BatchId, BatchId)? {
 }
 
 // Remembers who took each record's seats, to say where they went if a later record asks for them.
-fn Ledger.note_taker(edit self, taker: Str, first_batch: BatchId) {
-  for batch in @batches.all[first_batch..] {
+fn note_taker(
+  edit entries: Map<Text, Entry>,
+  taker: Str,
+  all: [Batch<Entitlement>],
+  first_batch: BatchId,
+) {
+  claim has_same_records(entries, old entries)
+
+  for batch in all[first_batch..] {
+    invariant has_same_records(entries, old entries)
+
     for source, _ in batch.taken {
-      edit taken_by = @entries[@batches.all[source].details.name.record].taken_by
+      invariant has_same_records(entries, old entries)
+
+      edit taken_by = entries[all[source].details.name.record].taken_by
       if not (taken_by.last() is some(latest) and latest == taker) { taken_by.push(taker) }
+    }
+  }
+}
+
+spec fn has_same_records(now: Map<Text, Entry>, before: Map<Text, Entry>) -> Bool {
+  every id: Text {
+    if now.get(id) is some(entry) {
+      before.get(id) is some(was)
+        and entry.record == was.record
+        and entry.first_batch == was.first_batch
+        and entry.parts == was.parts
+    } else {
+      not before.has(id)
     }
   }
 }

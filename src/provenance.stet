@@ -1,0 +1,50 @@
+// What a batch has to be, given the record that made it. The ledger claims this of every batch.
+import ./batches { Batch, Ratio }
+import ./catalog { Catalog, Version, VersionName }
+import ./conversions { may_convert }
+import ./days { Day }
+import ./ledger { Entitlement }
+import ./records { Record }
+import ./rights { Rights }
+
+// Whether a batch has the kind, date, count, version and holder that its record gives.
+pub spec fn is_made_by(batch: Batch<Entitlement>, record: Record, vendors: Catalog) -> Bool {
+  made = batch.details
+  made.name.record == record.id and made.since == record.day and match record.action {
+    :purchase(purchase) => batch.origin is :purchase
+      and batch.seats == purchase.seats
+      and made.holder == purchase.holder
+      and is_new_license(made.rights, purchase.version, record.day, vendors)
+    :convert(_, conversion) => batch.origin is :conversion(_)
+      and batch.seats == conversion.seats
+      and is_new_license(made.rights, conversion.version, record.day, vendors)
+    :change(_, _) => batch.origin is :split
+  }
+}
+
+// A new license is for a version that has come out, and has no maintenance.
+pub spec fn is_new_license(rights: Rights, name: VersionName, day: Day, vendors: Catalog) -> Bool {
+  vendors.is_named(rights.license, name)
+    and vendors.release(rights.license).day <= day
+    and rights.coverage.periods.size == 0
+}
+
+pub spec fn follows(batch: Batch<Entitlement>, base: Rights, vendors: Catalog) -> Bool {
+  license = batch.details.rights.license
+  match batch.origin {
+    :purchase => false
+    :split => license == base.license
+    :conversion(ratio) => is_open_to(base, license, ratio, batch.details.since, vendors)
+  }
+}
+
+pub spec fn is_open_to(
+  base: Rights,
+  to: Version,
+  ratio: Ratio,
+  day: Day,
+  vendors: Catalog,
+) -> Bool {
+  vendors.has_product(base.license.product)
+    and may_convert(base, vendors.releases(base.license), to, ratio, day)
+}
