@@ -107,6 +107,14 @@ pub spec fn Catalog.is_named(self, version: Version, name: VersionName) -> Bool 
     and @products.value_at(version.product).releases[version.rank].name == name.version
 }
 
+pub spec fn Catalog.terms(self, version: Version) -> Reinstatement {
+  if @has_product(version.product) {
+    @products.value_at(version.product).reinstatement
+  } else {
+    :not_offered
+  }
+}
+
 pub fn Catalog.product(self, id: Int) -> read Product { @products.value_at(id) }
 
 // Returns all the releases of a version's product.

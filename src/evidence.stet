@@ -1,8 +1,10 @@
 // Finds the documents that prove a batch's rights.
 import ./batches { BatchId }
-import ./catalog { Version }
+import ./catalog { Reinstatement, Version }
 import ./conversions
 import ./ledger { Ledger }
+import ./maintenance
+import ./records { Record }
 
 // A permitted version, and the batch whose record gave the right to it: a purchase or a conversion
 // for the licensed version, and a contract or a reinstatement for any other.
@@ -47,4 +49,45 @@ pub fn base_version(ledger: Ledger, id: BatchId, source: BatchId) -> Version {
   }) else panic("a conversion is only accepted along an open path")
 
   Version { product: rights.license.product, rank: used.from_rank }
+}
+
+// Whether a batch's seats went through a contract or a reinstatement that paid for `day`, and since
+// then through no conversion, and no lapse on or before that day. This reads only the records, and
+// none of the coverage that the ledger worked out.
+pub spec fn is_paid_for(ledger: Ledger, id: BatchId, day: Int) -> Bool {
+  decreases max(id, 0)
+
+  batch = ledger.batches.all.get(id) else return false
+  record = ledger.accepted(batch.details.name.record) else return false
+  :change(_, change) = record.action else return false
+  if change is :maintenance(:lapse) and record.day <= day { return false }
+  pays_for(record, day, ledger.vendors.terms(batch.details.rights.license))
+    or any source, _ in batch.taken { 0 <= source < id and is_paid_for(ledger, source, day) }
+}
+
+// Whether a record is a contract that ran on `day`, or a reinstatement that could reach it.
+pub spec fn pays_for(record: Record, day: Int, terms: Reinstatement) -> Bool {
+  match record.action {
+    :change(_, :maintenance(:contract(until))) => record.day <= day <= until
+    :change(_, :maintenance(:reinstate(until))) =>
+      day <= until and maintenance.reaches_back(terms, record.day, day)
+    else => false
+  }
+}
+
+// No seat is covered on a day that nobody paid for.
+pub proof fn covered_days_were_paid_for(ledger: Ledger, id: BatchId, day: Int) {
+  require 0 <= id < ledger.batches.all.size
+  require ledger.batches.all[id].details.rights.coverage.covers(day)
+
+  claim is_paid_for(ledger, id, day)
+  decreases id
+
+  prove every source, _ in ledger.batches.all[id].taken {
+    if ledger.batches.all[source].details.rights.coverage.covers(day) {
+      is_paid_for(ledger, source, day)
+    }
+  } by {
+    covered_days_were_paid_for(ledger, source, day)
+  }
 }

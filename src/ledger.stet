@@ -4,7 +4,7 @@ import ./catalog { Catalog, Version, VersionName }
 import ./conversions
 import ./days { Day }
 import ./maintenance
-import ./provenance { follows, is_made_by, is_open_to }
+import ./provenance { follows, inherits, is_changed_from, is_made_by, is_open_to }
 import ./records { BatchName, Change, Conversion, Purchase, Record, Refusal, Shortage, Sources }
 import ./rights { Rights }
 
@@ -34,6 +34,15 @@ pub type Ledger {
     @entries.get(batch.details.name.record) is some(entry)
       and entry.first_batch <= id < entry.first_batch + entry.parts
       and is_made_by(batch, entry.record, @vendors)
+  }
+
+  // Its holder and coverage are those of the seats that it took, but for what its record changed.
+  claim every batch in @batches.all {
+    every source, _ in batch.taken {
+      @batches.all.get(source) is some(base)
+        and @entries.get(batch.details.name.record) is some(entry)
+        and inherits(batch.details, base.details, entry.record, @vendors)
+    }
   }
 
   claim every id, entry in @entries { entry.record.id == id and entry.has_batches(@batches.all) }
@@ -253,7 +262,13 @@ fn Ledger.change(edit self, record: Record, picks: Picks, change: Change) {
         and part.seats == picks.value_at(done)
         and part.details.name.record == record.id
         and part.details.since == record.day
-        and @keeps_license(part.source, part.details)
+        and is_changed_from(
+          part.details,
+          @batches.all[part.source].details,
+          change,
+          record.day,
+          @vendors,
+        )
     }
 
     source = picks.key_at(at)
@@ -271,13 +286,11 @@ fn Ledger.change(edit self, record: Record, picks: Picks, change: Change) {
   @entries[record.id] = Entry { record, first_batch, parts: picks.size }
 }
 
-spec fn Ledger.keeps_license(self, source: BatchId, part: Entitlement) -> Bool {
-  @batches.all.get(source) is some(batch) and part.rights.license == batch.details.rights.license
-}
-
 // Returns what a batch's seats would be entitled to after a change.
 fn Ledger.changed(self, source: BatchId, change: Change, day: Day) -> Entitlement {
-  claim if succeeds { @keeps_license(source, result) }
+  claim if succeeds {
+    is_changed_from(result, @entitlement(source), change, day, @vendors)
+  }
 
   var entitlement = copy @entitlement(source)
   match change {

@@ -4,7 +4,8 @@ import ./catalog { Catalog, Version, VersionName }
 import ./conversions { may_convert }
 import ./days { Day }
 import ./ledger { Entitlement }
-import ./records { Record }
+import ./maintenance
+import ./records { Change, Record }
 import ./rights { Rights }
 
 // Whether a batch has the kind, date, count, version and holder that its record gives.
@@ -47,4 +48,36 @@ pub spec fn is_open_to(
 ) -> Bool {
   vendors.has_product(base.license.product)
     and may_convert(base, vendors.releases(base.license), to, ratio, day)
+}
+
+// Whether seats that a record took from `base` have the holder and the coverage that they should.
+pub spec fn inherits(
+  made: Entitlement,
+  base: Entitlement,
+  record: Record,
+  vendors: Catalog,
+) -> Bool {
+  match record.action {
+    :purchase(_) => false
+    :convert(_, _) => made.holder == base.holder
+    :change(_, change) => is_changed_from(made, base, change, record.day, vendors)
+  }
+}
+
+pub spec fn is_changed_from(
+  made: Entitlement,
+  base: Entitlement,
+  change: Change,
+  day: Day,
+  vendors: Catalog,
+) -> Bool {
+  license = base.rights.license
+  coverage = base.rights.coverage
+  match change {
+    :transfer(holder) => made.holder == holder and made.rights == base.rights
+    :maintenance(event) => made.holder == base.holder
+      and made.rights.license == license
+      and maintenance.is_allowed(coverage, event, day, vendors.terms(license))
+      and maintenance.leads_to(coverage, event, day, made.rights.coverage)
+  }
 }
