@@ -47,6 +47,12 @@ pub type Ledger {
 
   claim every id, entry in @entries { entry.record.id == id and entry.has_batches(@batches.all) }
 
+  // The batches were made in order of date, up to the ledger's day.
+  claim every id, batch in @batches.all {
+    batch.details.since <= @day
+      and (id == 0 or @batches.all[id - 1].details.since <= batch.details.since)
+  }
+
 // A record makes at least one batch, and a purchase or a conversion makes just one.
 spec fn Entry.has_batches(self, all: [Batch<Entitlement>]) -> Bool {
   0 <= @first_batch < @first_batch + @parts <= all.size
@@ -83,12 +89,42 @@ const takers_to_name = 5
 // Applies the records dated up to `day`, by date and then in the order given. If any is refused, it
 // fails with all that were, since a ledger that skipped a transfer would show seats that are gone.
 pub fn replay(take vendors: Catalog, history: [Record], day: Day) -> Ledger {
+  claim if succeeds { identical(result.vendors, old vendors) and result.day == day }
+
+  // The ledger has every record up to the day, and no others.
+  claim if succeeds {
+    every record in history {
+      if record.day <= day { result.accepted(record.id) == record }
+    }
+  }
+
+  claim if succeeds {
+    every id: Text {
+      if result.accepted(id) is some(record) { history.has(record) and record.day <= day }
+    }
+  }
+
+  // So each batch, and each purchase that a proof ends at, is what a record of the history says.
+  claim if succeeds {
+    every batch in result.batches.all {
+      any record in history { is_made_by(batch, record, result.vendors) }
+    }
+  }
+
   var order = List.filled_by(history.size, index => index)
   order.retain(index => history[index].day <= day)
   order.sort_by_int(index => history[index].day)
 
   var ledger = Ledger.new(vendors, day), refused = List<RefusedRecord>()
-  for index in order {
+  for done, index in order {
+    invariant identical(ledger.vendors, old vendors) and ledger.day == day
+    invariant refused.size > 0
+      or every earlier in order[..done] { ledger.accepted(history[earlier].id) == history[earlier] }
+
+    invariant every id: Text {
+      if ledger.accepted(id) is some(record) { history.has(record) and record.day <= day }
+    }
+
     ledger.apply(history[index]) catch reason { refused.push(RefusedRecord { index, reason }) }
   }
 
@@ -139,12 +175,11 @@ pub fn Ledger.highest_version(self, id: BatchId) -> Version {
   @versions(id).last() else panic("a seat may always run its licensed version")
 }
 
-fn Ledger.latest_day(self) -> Day {
-  if @entries.is_empty() { return days.all_time.first }
-  @entries.value_at(@entries.size - 1).record.day
-}
+fn Ledger.latest_day(self) -> Day { @batches.all.last()?.details.since else days.all_time.first }
 
-spec fn Ledger.may_be_next(self, record: Record) -> Bool { not @entries.has(record.id) }
+spec fn Ledger.may_be_next(self, record: Record) -> Bool {
+  not @entries.has(record.id) and @latest_day() <= record.day <= @day
+}
 
 fn Ledger.purchase(edit self, record: Record, purchase: Purchase) {
   proved require @may_be_next(record) and record.action == :purchase(purchase)
