@@ -130,7 +130,20 @@ pub fn Batches.split_each(edit self, take parts: List<Part<T>>) {
     @all[id].is_split_for((old parts)[id - (old @all).size])
   }
 
+  claim every part in old parts { @live[part.source] == (old @live)[part.source] - part.seats }
+  claim every id, had in old @live {
+    @live[id] == had or any part in old parts { part.source == id }
+  }
+
   for at, part in take parts {
+    invariant every done in (old parts)[..at] {
+      @live[done.source] == (old @live)[done.source] - done.seats
+    }
+
+    invariant every id, had in old @live {
+      @live[id] == had or any done in (old parts)[..at] { done.source == id }
+    }
+
     invariant @extends(old self) and @total_live == old @total_live
     invariant @all.size == (old @all).size + at
     invariant every id in (old @all).size..@all.size {
@@ -156,6 +169,12 @@ pub spec fn Batch.is_split_for(self, part: Part<T>) -> Bool {
 pub spec fn Batches.extends(self, before: Batches<T>) -> Bool {
   before.all.size <= @all.size
     and every id in 0..before.all.size { identical(@all[id], before.all[id]) }
+}
+
+// Whether the batches of `before` have lost just the picked seats.
+pub spec fn Batches.has_given_up(self, before: Batches<T>, picks: Picks) -> Bool {
+  before.live.size <= @live.size
+    and every id, had in before.live { @live[id] == had - seats_from(picks, id) }
 }
 
 // Uses up the base seats, and makes one new batch of the `seats` that they convert to.

@@ -5,7 +5,9 @@ import ./conversions
 import ./days { Day }
 import ./maintenance
 import ./provenance { follows, inherits, is_changed_from, is_made_by, is_open_to }
-import ./records { BatchName, Change, Conversion, Purchase, Record, Refusal, Shortage, Sources }
+import ./records {
+  BatchName, Change, Conversion, Purchase, Record, Refusal, Shortage, Source, Sources,
+}
 import ./rights { Rights }
 
 // What all the seats of one batch have in common. `since` is the day of the record that made it.
@@ -141,6 +143,16 @@ pub fn Ledger.apply(edit self, record: Record) fails Refusal {
   claim if fails { identical(self, old self) }
   claim if succeeds { @adds(old self, record) }
 
+  // It takes the seats that it names, and leaves all the others where they were.
+  claim if succeeds {
+    match record.action {
+      :purchase(purchase) => @batches.live == (old @batches).live + [purchase.seats]
+      :convert(sources, _) | :change(sources, _) => any picks: Picks {
+        (old self).are_named(picks, sources) and @batches.has_given_up(old @batches, picks)
+      }
+    }
+  }
+
   if not @latest_day() <= record.day <= @day { fail Refusal.out_of_order }
   if @entries.has(record.id) { fail Refusal.repeated_id }
 
@@ -211,6 +223,7 @@ fn Ledger.convert(edit self, record: Record, base: Picks, conversion: Conversion
 
   claim if fails { identical(self, old self) }
   claim if succeeds { @adds(old self, record) }
+  claim if succeeds { @batches.has_given_up(old @batches, base) }
 
   target = @released_version(conversion.version, record.day)
   holder = @entitlement(base.key_at(0)).holder
@@ -286,6 +299,7 @@ fn Ledger.change(edit self, record: Record, picks: Picks, change: Change) {
 
   claim if fails { identical(self, old self) }
   claim if succeeds { @adds(old self, record) }
+  claim if succeeds { @batches.has_given_up(old @batches, picks) }
   claim @batches.total_live == (old @batches).total_live
 
   // Any of the batches may refuse the change, so all are worked out before one is split.
@@ -342,16 +356,53 @@ fn Ledger.changed(self, source: BatchId, change: Change, day: Day) -> Entitlemen
   entitlement
 }
 
+// Whether a name, such as "MA-1" or "MA-1 part 2", takes in a batch.
+spec fn Ledger.goes_by(self, id: BatchId, name: BatchName) -> Bool {
+  @entries.get(name.record) is some(entry)
+    and entry.first_batch <= id < entry.first_batch + entry.parts
+    and (name.part is not some(part) or id == entry.first_batch + part - 1)
+}
+
+spec fn Ledger.picked(self, picks: Picks, name: BatchName) -> Int {
+  picks.entry_list().sum(pick => if @goes_by(pick.key, name) { pick.value } else { 0 })
+}
+
+spec fn asked(sources: [Source], name: BatchName) -> Int {
+  sources.sum(source => if is_within(source.from, name) { source.seats } else { 0 })
+}
+
+spec fn is_within(inner: BatchName, outer: BatchName) -> Bool {
+  inner.record == outer.record and (outer.part is none or inner.part == outer.part)
+}
+
+// Whether the picks have all the seats that were asked of each record and each part, and no more.
+spec fn Ledger.are_named(self, picks: Picks, sources: [Source]) -> Bool {
+  picks.values().sum() == sources.sum(source => source.seats)
+    and every name: BatchName { @picked(picks, name) >= asked(sources, name) }
+}
+
 // Decides which batches the seats that a record names will come from.
 fn Ledger.pick(self, sources: Sources) -> Picks {
   claim if succeeds { are_live(result, @batches.live) and result.size > 0 }
+  claim if succeeds { @are_named(result, sources) }
 
   var picks = Picks()
-  for source in sources {
+  for done, source in sources {
+    invariant @are_named(picks, sources[..done])
+
     entry = @entries.get(source.from.record) else fail Refusal.unknown_record(source.from.record)
     (first, end) = entry.batch_range(source.from.part) else fail Refusal.unknown_part(source.from)
     var needed: Int = source.seats
     for id in first..end {
+      invariant 0 <= needed <= source.seats
+      invariant picks.values().sum()
+        == sources[..done].sum(earlier => earlier.seats) + source.seats - needed
+      invariant every name: BatchName {
+        @picked(picks, name)
+          >= asked(sources[..done], name)
+            + if is_within(source.from, name) { source.seats - needed } else { 0 }
+      }
+
       picked = picks.get(id) else 0  // A record may name the same batch twice.
       more = min(needed, @batches.live[id] - picked)
       if more > 0 {
