@@ -107,6 +107,12 @@ pub spec fn Catalog.is_named(self, version: Version, name: VersionName) -> Bool 
     and @products.value_at(version.product).releases[version.rank].name == name.version
 }
 
+pub spec fn Catalog.release_day(self, version: Version) -> Int {
+  require @has(version)
+
+  @products.value_at(version.product).releases[version.rank].day
+}
+
 pub spec fn Catalog.terms(self, version: Version) -> Reinstatement {
   if @has_product(version.product) {
     @products.value_at(version.product).reinstatement

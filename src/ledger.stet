@@ -175,15 +175,39 @@ pub fn Ledger.record(self, id: BatchId) -> read Record {
   @entries[@entitlement(id).name.record].record
 }
 
+// Whether a batch's seats may run a version on the ledger's day.
+pub spec fn Ledger.may_run(self, id: BatchId, version: Version) -> Bool {
+  batch = @batches.all.get(id) else return false
+  rights = batch.details.rights
+  if not @vendors.has(version) or version.product != rights.license.product { return false }
+  released = @vendors.release_day(version)
+  version == rights.license
+    or (released <= @day
+      and any period in rights.coverage.periods { period.first <= released <= period.last })
+}
+
+pub spec fn Ledger.is_highest(self, id: BatchId, version: Version) -> Bool {
+  @may_run(id, version) and every other: Version {
+    if @may_run(id, other) { other.rank <= version.rank }
+  }
+}
+
 // Returns the versions that a batch's seats may run on the ledger's day, from the lowest to the
 // highest. There's always one, since the licensed version is among them.
 pub fn Ledger.versions(self, id: BatchId) -> List<Version> {
+  claim every version: Version { result.has(version) == @may_run(id, version) }
+  claim every at, version in result {
+    every lower in 0..at { result[lower].rank <= version.rank }
+  }
+
   rights = @entitlement(id).rights
   rights.ranks(@vendors.releases(rights.license), @day)
     .map(rank => Version { product: rights.license.product, rank })
 }
 
 pub fn Ledger.highest_version(self, id: BatchId) -> Version {
+  claim @is_highest(id, result)
+
   @versions(id).last() else panic("a seat may always run its licensed version")
 }
 

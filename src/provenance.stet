@@ -26,7 +26,7 @@ pub spec fn is_made_by(batch: Batch<Entitlement>, record: Record, vendors: Catal
 // A new license is for a version that has come out, and has no maintenance.
 pub spec fn is_new_license(rights: Rights, name: VersionName, day: Day, vendors: Catalog) -> Bool {
   vendors.is_named(rights.license, name)
-    and vendors.release(rights.license).day <= day
+    and vendors.release_day(rights.license) <= day
     and rights.coverage.periods.size == 0
 }
 
