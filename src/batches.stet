@@ -219,10 +219,19 @@ pub fn Batches.lineage(self, ids: [BatchId]) -> List<BatchId> {
   claim every id in ids { result.has(id) }
   claim @is_complete(result)
 
+  // It cites nothing that the seats didn't come from.
+  claim every cited in result {
+    any id in ids { @comes_from(id, cited) }
+  }
+
   var found = Set.of(ids), pending = copy ids
   while pending.pop() is some(next) {
     invariant every id in ids { found.has(id) }
     invariant every id in pending { found.has(id) }
+    invariant every cited in found {
+      any id in ids { @comes_from(id, cited) }
+    }
+
     invariant every id in found {
       0 <= id < @all.size and (pending.has(id) or @has_sources(found, id))
     }
@@ -231,6 +240,10 @@ pub fn Batches.lineage(self, ids: [BatchId]) -> List<BatchId> {
     for at, source in sources {
       invariant every id in ids { found.has(id) }
       invariant every id in pending { found.has(id) }
+      invariant every cited in found {
+        any id in ids { @comes_from(id, cited) }
+      }
+
       invariant every id in sources[..at] { found.has(id) }
       invariant every id in found {
         0 <= id < @all.size and (id == next or pending.has(id) or @has_sources(found, id))
@@ -254,6 +267,13 @@ spec fn Batches.has_sources(self, found: Set<BatchId>, id: BatchId) -> Bool {
 pub spec fn Batches.is_complete(self, ids: [BatchId]) -> Bool {
   every id in ids {
     0 <= id < @all.size and every source, _ in @all[id].taken { ids.has(source) }
+  }
+}
+
+// Whether a batch is `id` or one of its ancestors, so that no complete lineage could leave it out.
+pub spec fn Batches.comes_from(self, id: BatchId, ancestor: BatchId) -> Bool {
+  every ids: List<BatchId> {
+    if @is_complete(ids) and ids.has(id) { ids.has(ancestor) }
   }
 }
 

@@ -16,17 +16,45 @@ pub data Evidence { grants: List<Grant>, lineage: List<BatchId> }
 pub fn of(ledger: Ledger, id: BatchId) -> Evidence {
   claim ledger.batches.is_proved_by(id, result.lineage)
 
+  // Each version that the seats may run is credited to a record of the lineage that gave it.
+  claim every version: Version {
+    ledger.may_run(id, version) == any grant in result.grants { grant.version == version }
+  }
+
+  claim every grant in result.grants {
+    result.lineage.has(grant.by) and gives(ledger, grant.by, grant.version)
+  }
+
   lineage = ledger.batches.lineage([id])
   proof batches.complete_lineage_reaches_purchases(ledger.batches, lineage, id)
   grants = ledger.versions(id).map(version => Grant { version, by: grantor(ledger, id, version) })
   Evidence { grants, lineage }
 }
 
+// Whether a batch's record licensed this version, or paid for maintenance on the day it came out.
+pub spec fn gives(ledger: Ledger, id: BatchId, version: Version) -> Bool {
+  batch = ledger.batches.all.get(id) else return false
+  record = ledger.accepted(batch.details.name.record) else return false
+  match record.action {
+    :purchase(purchase) => ledger.vendors.is_named(version, purchase.version)
+    :convert(_, conversion) => ledger.vendors.is_named(version, conversion.version)
+    :change(_, _) => ledger.vendors.has(version)
+      and batch.details.rights.license.product == version.product
+      and pays_for(record, ledger.vendors.release_day(version), ledger.vendors.terms(version))
+  }
+}
+
 // Goes back through the batch's splits for as long as the seats already had the right.
 fn grantor(ledger: Ledger, id: BatchId, version: Version) -> BatchId {
+  claim if ledger.may_run(id, version) { gives(ledger, result, version) }
+  claim ledger.batches.comes_from(id, result)
+
   released = ledger.vendors.release(version).day
   var earliest = id
   while ledger.batches.all[earliest].origin is :split {
+    invariant if ledger.may_run(id, version) { ledger.may_run(earliest, version) }
+    invariant ledger.batches.comes_from(id, earliest)
+
     source = ledger.batches.all[earliest].taken.key_at(0)
     rights = ledger.entitlement(source).rights
     if version != rights.license and not rights.coverage.covers(released) { break }

@@ -94,7 +94,16 @@ pub fn list(ledger: Ledger) -> List<Holding> {
 
 // Returns the ids of the full purchases that a holding rests on, from the oldest.
 pub fn Holding.purchases(self, ledger: Ledger) -> List<Text> {
-  ledger.batches.lineage(@batches)
+  claim if @batches.size > 0 { result.size > 0 }
+  claim every id in result {
+    ledger.accepted(id) is some(record) and record.action is :purchase(_)
+  }
+
+  lineage = ledger.batches.lineage(@batches)
+
+  // The oldest batch of a lineage can't have come from another.
+  prove if lineage.min() is some(oldest) { ledger.batches.all[oldest].origin is :purchase }
+  lineage
     .filter(id => ledger.batches.all[id].origin is :purchase)
     .map(id => ledger.entitlement(id).name.record)
 }
