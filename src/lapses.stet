@@ -1,7 +1,7 @@
 // Finds the seats whose maintenance has lapsed, and the ways to get them covered again.
 import ./batches { BatchId, Ratio, Seats }
 import ./catalog { Version }
-import ./conversions
+import ./conversions { Offer, is_offered }
 import ./days { Day }
 import ./ledger { Ledger }
 import ./maintenance
@@ -47,6 +47,15 @@ pub fn list(ledger: Ledger) -> List<Lapse> {
 }
 
 fn describe(ledger: Ledger, day: Day, ids: [BatchId]) -> Lapse {
+  spec terms = ledger.vendors.terms(ledger.entitlement(ids[0]).rights.license)
+
+  // Paying for the gap is offered just while the vendor's terms allow it, up to the deadline.
+  claim result.options.any(option => option is :pay_gap(_))
+    == maintenance.reaches_back(terms, ledger.day, day)
+  claim every on: Day {
+    (result.deadline is some(last) and on <= last) == maintenance.reaches_back(terms, on, day)
+  }
+
   rights = ledger.entitlement(ids[0]).rights
   seats = ids.sum(id => ledger.batches.live[id])
   highest = ledger.highest_version(ids[0])
@@ -69,18 +78,91 @@ fn describe(ledger: Ledger, day: Day, ids: [BatchId]) -> Lapse {
 
 // Returns the highest version released from `first` to the ledger's day, or `owned` if it's higher.
 fn highest_since(ledger: Ledger, owned: Version, first: Day) -> Version {
+  claim result == owned or (result.rank > owned.rank and came_out_since(ledger, result, first))
+  claim result.product == owned.product
+  claim every other: Version {
+    if other.product == owned.product and came_out_since(ledger, other, first) {
+      other.rank <= result.rank
+    }
+  }
+
   var highest = owned
   for rank, release in ledger.vendors.releases(owned) {
+    invariant every lower, earlier in ledger.vendors.releases(owned)[..rank] {
+      if first <= earlier.day <= ledger.day { lower <= highest.rank }
+    }
+
     if rank > owned.rank and first <= release.day <= ledger.day { highest.rank = rank }
   }
 
   highest
 }
 
+spec fn came_out_since(ledger: Ledger, version: Version, first: Day) -> Bool {
+  ledger.vendors.has(version) and first <= ledger.vendors.release_day(version) <= ledger.day
+}
+
+// Whether an offer gains something, and a block of the `owned` seats could take it today.
+spec fn is_worth_listing(ledger: Ledger, offer: Offer, highest: Version, owned: Int) -> Bool {
+  blocks = owned / offer.ratio.takes
+  added = blocks * offer.ratio.gives - blocks * offer.ratio.takes
+  (offer.to.product != highest.product or highest.rank < offer.to.rank)
+    and came_out_since(ledger, offer.to, days.all_time.first)
+    and 0 < blocks * offer.ratio.gives <= Int.max_value()
+    and ledger.batches.total_live + added <= Int.max_value()
+}
+
+// Whether an exchange is this offer, for as many whole blocks as are owned.
+spec fn Exchange.takes_up(self, offer: Offer, owned: Int) -> Bool {
+  blocks = owned / offer.ratio.takes
+  @to == offer.to
+    and @ratio == offer.ratio
+    and @base == blocks * offer.ratio.takes
+    and @seats == blocks * offer.ratio.gives
+}
+
 // Returns the conversions that lead to a higher version or another product, in whole blocks.
 fn exchanges(ledger: Ledger, rights: Rights, highest: Version, owned: Seats) -> List<Exchange> {
+  spec releases = ledger.vendors.releases(highest)
+
+  // Each is a path that's open to the seats from today until its last day.
+  claim every exchange in result {
+    any offer: Offer {
+      is_offered(rights, releases, offer, ledger.day)
+        and is_worth_listing(ledger, offer, highest, owned)
+        and exchange.takes_up(offer, owned)
+        and exchange.last_day == offer.last_day
+    }
+  }
+
+  // No such path is left out, or said to close sooner than it does.
+  claim every offer: Offer {
+    if is_offered(rights, releases, offer, ledger.day)
+        and is_worth_listing(ledger, offer, highest, owned) {
+      any exchange in result {
+        exchange.takes_up(offer, owned) and exchange.last_day >= offer.last_day
+      }
+    }
+  }
+
   var found = Map<(Version, Ratio), Exchange>()
-  for offer in conversions.offers(rights, ledger.vendors.releases(highest), ledger.day) {
+  offers = conversions.offers(rights, ledger.vendors.releases(highest), ledger.day)
+  for done, offer in offers {
+    invariant every key, exchange in found {
+      key == (exchange.to, exchange.ratio) and any earlier in offers {
+        is_worth_listing(ledger, earlier, highest, owned)
+          and exchange.takes_up(earlier, owned)
+          and exchange.last_day == earlier.last_day
+      }
+    }
+
+    invariant every earlier in offers[..done] {
+      if is_worth_listing(ledger, earlier, highest, owned) {
+        found.get((earlier.to, earlier.ratio)) is some(exchange)
+          and exchange.last_day >= earlier.last_day
+      }
+    }
+
     is_gain = offer.to.product != highest.product or offer.to.rank > highest.rank
     if not is_gain or ledger.vendors.release(offer.to).day > ledger.day { continue }
     base = owned - owned % offer.ratio.takes
