@@ -1,4 +1,6 @@
 // Replays a history, one record at a time, into batches of seats.
+part ledger_terms
+
 import ./batches { Batch, BatchId, Batches, Part, Picks, Ratio, Seats, are_live }
 import ./catalog { Catalog, Version, VersionName }
 import ./conversions
@@ -54,33 +56,6 @@ pub type Ledger {
     batch.details.since <= @day
       and (id == 0 or @batches.all[id - 1].details.since <= batch.details.since)
   }
-
-// A record makes at least one batch, and a purchase or a conversion makes just one.
-spec fn Entry.has_batches(self, all: [Batch<Entitlement>]) -> Bool {
-  0 <= @first_batch < @first_batch + @parts <= all.size
-    and (@parts == 1 or @record.action is :change(_, _))
-    and every id in @first_batch..@first_batch + @parts {
-      all[id].details.name.record == @record.id
-    }
-}
-
-// Returns the accepted record that has this id.
-pub spec fn Ledger.accepted(self, id: Text) -> Record? {
-  if @entries.get(id) is some(entry) { entry.record } else { none }
-}
-
-// Whether this is the ledger `before` with one more record, and no new batches but that record's.
-pub spec fn Ledger.adds(self, before: Ledger, record: Record) -> Bool {
-  identical(@vendors, before.vendors)
-    and @day == before.day
-    and before.accepted(record.id) is none
-    and @accepted(record.id) == record
-    and (every id: Text { id == record.id or @accepted(id) == before.accepted(id) })
-    and @batches.extends(before.batches)
-    and every id in before.batches.all.size..@batches.all.size {
-      @batches.all[id].details.name.record == record.id
-    }
-}
 
 // `index` is the record's position in the list that was given to `replay`.
 pub data RefusedRecord { index: Int, reason: Refusal }
@@ -175,23 +150,6 @@ pub fn Ledger.record(self, id: BatchId) -> read Record {
   @entries[@entitlement(id).name.record].record
 }
 
-// Whether a batch's seats may run a version on the ledger's day.
-pub spec fn Ledger.may_run(self, id: BatchId, version: Version) -> Bool {
-  batch = @batches.all.get(id) else return false
-  rights = batch.details.rights
-  if not @vendors.has(version) or version.product != rights.license.product { return false }
-  released = @vendors.release_day(version)
-  version == rights.license
-    or (released <= @day
-      and any period in rights.coverage.periods { period.first <= released <= period.last })
-}
-
-pub spec fn Ledger.is_highest(self, id: BatchId, version: Version) -> Bool {
-  @may_run(id, version) and every other: Version {
-    if @may_run(id, other) { other.rank <= version.rank }
-  }
-}
-
 // Returns the versions that a batch's seats may run on the ledger's day, from the lowest to the
 // highest. There's always one, since the licensed version is among them.
 pub fn Ledger.versions(self, id: BatchId) -> List<Version> {
@@ -212,10 +170,6 @@ pub fn Ledger.highest_version(self, id: BatchId) -> Version {
 }
 
 fn Ledger.latest_day(self) -> Day { @batches.all.last()?.details.since else days.all_time.first }
-
-spec fn Ledger.may_be_next(self, record: Record) -> Bool {
-  not @entries.has(record.id) and @latest_day() <= record.day <= @day
-}
 
 fn Ledger.purchase(edit self, record: Record, purchase: Purchase) {
   proved require @may_be_next(record) and record.action == :purchase(purchase)
@@ -380,31 +334,6 @@ fn Ledger.changed(self, source: BatchId, change: Change, day: Day) -> Entitlemen
   entitlement
 }
 
-// Whether a name, such as "MA-1" or "MA-1 part 2", takes in a batch.
-spec fn Ledger.goes_by(self, id: BatchId, name: BatchName) -> Bool {
-  @entries.get(name.record) is some(entry)
-    and entry.first_batch <= id < entry.first_batch + entry.parts
-    and (name.part is not some(part) or id == entry.first_batch + part - 1)
-}
-
-spec fn Ledger.picked(self, picks: Picks, name: BatchName) -> Int {
-  picks.entry_list().sum(pick => if @goes_by(pick.key, name) { pick.value } else { 0 })
-}
-
-spec fn asked(sources: [Source], name: BatchName) -> Int {
-  sources.sum(source => if is_within(source.from, name) { source.seats } else { 0 })
-}
-
-spec fn is_within(inner: BatchName, outer: BatchName) -> Bool {
-  inner.record == outer.record and (outer.part is none or inner.part == outer.part)
-}
-
-// Whether the picks have all the seats that were asked of each record and each part, and no more.
-spec fn Ledger.are_named(self, picks: Picks, sources: [Source]) -> Bool {
-  picks.values().sum() == sources.sum(source => source.seats)
-    and every name: BatchName { @picked(picks, name) >= asked(sources, name) }
-}
-
 // Decides which batches the seats that a record names will come from.
 fn Ledger.pick(self, sources: Sources) -> Picks {
   claim if succeeds { are_live(result, @batches.live) and result.size > 0 }
@@ -466,19 +395,6 @@ fn note_taker(
 
       edit taken_by = entries[all[source].details.name.record].taken_by
       if not (taken_by.last() is some(latest) and latest == taker) { taken_by.push(taker) }
-    }
-  }
-}
-
-spec fn has_same_records(now: Map<Text, Entry>, before: Map<Text, Entry>) -> Bool {
-  every id: Text {
-    if now.get(id) is some(entry) {
-      before.get(id) is some(was)
-        and entry.record == was.record
-        and entry.first_batch == was.first_batch
-        and entry.parts == was.parts
-    } else {
-      not before.has(id)
     }
   }
 }
