@@ -118,6 +118,11 @@ pub fn Ledger.apply(edit self, record: Record) fails Refusal {
   claim if fails { identical(self, old self) }
   claim if succeeds { @adds(old self, record) }
 
+  // A purchase that could be true is accepted.
+  claim if record.action is :purchase(purchase) {
+    succeeds == ((old self).may_be_next(record) and (old self).may_buy(purchase, record.day))
+  }
+
   // It takes the seats that it names, and leaves all the others where they were.
   claim if succeeds {
     match record.action {
@@ -176,6 +181,7 @@ fn Ledger.purchase(edit self, record: Record, purchase: Purchase) {
 
   claim if fails { identical(self, old self) }
   claim if succeeds { @adds(old self, record) }
+  claim succeeds == (old self).may_buy(purchase, record.day)
 
   rights = Rights.new(@released_version(purchase.version, record.day))
   entitlement = Entitlement {

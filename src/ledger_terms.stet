@@ -49,6 +49,13 @@ spec fn Ledger.may_be_next(self, record: Record) -> Bool {
   not @entries.has(record.id) and @latest_day() <= record.day <= @day
 }
 
+spec fn Ledger.may_buy(self, purchase: Purchase, day: Day) -> Bool {
+  @vendors.find(purchase.version) is some(version)
+    and @vendors.has(version)
+    and @vendors.release_day(version) <= day
+    and @batches.total_live + purchase.seats <= Int.max_value()
+}
+
 // Whether a name, such as "MA-1" or "MA-1 part 2", takes in a batch.
 spec fn Ledger.goes_by(self, id: BatchId, name: BatchName) -> Bool {
   @entries.get(name.record) is some(entry)
