@@ -62,6 +62,24 @@ test "every bad line is reported" {
     ]
 }
 
+test "a line that contradicts an earlier one is reported" {
+  expect problems(
+    releases + """
+      release Draw 2 2013-01-01
+      release Draw 3 2012-05-31
+      path Draw 2 to Draw 1
+      reinstate Draw anytime
+      reinstate Draw within 0 days
+      """
+  )
+    == [
+      "3: Draw 2 is already listed",
+      "4: Draw 3 came out before a lower version: list the lowest first, or mark that one backport",
+      "5: a path within one product has to lead to a higher version",
+      "7: Draw already has terms for reinstatement",
+    ]
+}
+
 test "a name can't hold a control character" {
   expect parse("release Dr\u{1b}aw 1 2010-03-01") fails BadFile { .. }
 }

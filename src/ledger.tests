@@ -1,3 +1,4 @@
+import ./catalog_file
 import ./history_file
 import ./samples { replayed }
 
@@ -166,4 +167,17 @@ test "a conversion needs an open path, one holder, one ratio and whole numbers" 
       "3 seats can't become exactly 1 at 2:1",
       "4 seats can't become exactly 3 at 2:1 or 1:1",
     ]
+}
+
+test "a purchase that's entered twice is refused" {
+  expect refusals(bought + bought) == ["an earlier record has the same id"]
+}
+
+test "a conversion is refused if there would be too many seats, and keeps its base" {
+  vendors =
+    catalog_file.parse("{samples.catalog_text}\npath Draw 1 to Suite X at 1:{Int.max_value()}")
+  history = history_file.parse(bought + "2015-01-01 T trade-in 1 of A to {Int.max_value()} Suite X")
+  var ledger = replay(vendors, history.records[..1], samples.day("2020-01-01"))
+  expect ledger.apply(history.records[1]) fails :too_many_seats
+  expect ledger.batches.live == [10]
 }

@@ -60,6 +60,34 @@ test "a proof lists the versions and the documents behind them" with scenarios {
   })
 }
 
+test "a proof words a lapse, a reinstatement and a pooled trade-in" with scenarios {
+  with_example(() => {
+    write_file(
+      "history",
+      """
+        2013-01-01 A purchase 3 Draw 2 for Acme
+        2014-01-01 M maintain 3 of A until 2019-12-31
+        2015-01-01 L lapse 3 of M
+        2016-01-01 R reinstate 3 of L until 2019-12-31
+        2016-02-01 B purchase 1 Draw 3 for Acme
+        2020-01-01 T trade-in 3 of R and 1 of B to 2 "Studio Suite" 2018
+        """,
+    )
+    expect run_command("proof catalog history --on 2020-01-01") == printed("""
+      Proof of seats on 2020-01-01
+
+      T: Acme holds 2 seats of Studio Suite 2018
+        May run Studio Suite 2018, licensed by T
+        2013-01-01  A  purchase 3 seats of Draw 2 for Acme
+        2014-01-01  M  maintain 3 of A until 2019-12-31
+        2015-01-01  L  lapse 3 of M
+        2016-01-01  R  reinstate 3 of L until 2019-12-31
+        2016-02-01  B  purchase 1 seat of Draw 3 for Acme
+        2020-01-01  T  trade-in 3 of R (as Draw 3) and 1 of B (as Draw 3) to 2 seats of Studio Suite 2018 at 2:1
+      """)
+  })
+}
+
 test "lapsed seats are listed with their options" with scenarios {
   with_example(() => {
     expect run_command("options catalog history --on 2025-06-01") == printed("""
@@ -98,6 +126,8 @@ test "a report can be narrowed, but not to a name that nobody has" with scenario
         Acme    Draw     3           15           0  PO-1
         Acme    Draw     1           20           0  PO-1
         """)
+    expect run_command(`options catalog history --on 2025-06-01 --holder "Acme Labs"`)
+      == printed("No lapsed maintenance on 2025-06-01")
     expect run_command("seats catalog history --on 2020-01-01 --holder Acne") == CommandResult {
       exit_code: 2,
       stderr: "rights: no record up to that day matches --holder and --product as given\n",

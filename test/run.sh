@@ -33,5 +33,12 @@ test ! -s out
 expect_exit 2 "$PROGRAM" seats missing history
 expect_text err 'no such file or folder'
 
+# A report that couldn't be written mustn't pass for a whole one.
+to_full_disk() { "$@" > /dev/full; }
+if [ -c /dev/full ]; then
+  expect_exit 3 to_full_disk "$PROGRAM" seats "$example/catalog.txt" "$example/history.txt"
+  expect_text err 'output was lost'
+fi
+
 expect_exit 0 "$PROGRAM" --help
 expect_text out usage
