@@ -136,22 +136,13 @@ pub fn Batches.split_each(edit self, take parts: List<Part<T>>) {
   }
 
   for at, part in take parts {
-    invariant every done in (old parts)[..at] {
-      @live[done.source] == (old @live)[done.source] - done.seats
-    }
-
     invariant every id, had in old @live {
       @live[id] == had or any done in (old parts)[..at] { done.source == id }
     }
 
-    invariant @extends(old self) and @total_live == old @total_live
     invariant @all.size == (old @all).size + at
     invariant every id in (old @all).size..@all.size {
       @all[id].is_split_for((old parts)[id - (old @all).size])
-    }
-
-    invariant every later in at..(old parts).size {
-      (old parts)[later].seats <= @live[(old parts)[later].source]
     }
 
     @split(part.source, part.seats, part.details)

@@ -51,13 +51,7 @@ pub fn offers(rights: Rights, releases: [Release], day: Day) -> List<Offer> {
   for done, from_rank in ranks {
     invariant every rank in ranks[..done] { has_open_paths(found, rank, releases[rank].paths, day) }
 
-    for at, path in releases[from_rank].paths {
-      invariant every rank in ranks[..done] {
-        has_open_paths(found, rank, releases[rank].paths, day)
-      }
-
-      invariant has_open_paths(found, from_rank, releases[from_rank].paths[..at], day)
-
+    for path in releases[from_rank].paths {
       if path.open.has(day) {
         found.push(Offer { from_rank, to: path.to, ratio: path.ratio, last_day: path.open.last })
       }

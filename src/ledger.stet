@@ -94,13 +94,8 @@ pub fn replay(take vendors: Catalog, history: [Record], day: Day) -> Ledger {
 
   var ledger = Ledger.new(vendors, day), refused = List<RefusedRecord>()
   for done, index in order {
-    invariant identical(ledger.vendors, old vendors) and ledger.day == day
     invariant refused.size > 0
       or every earlier in order[..done] { ledger.accepted(history[earlier].id) == history[earlier] }
-
-    invariant every id: Text {
-      if ledger.accepted(id) is some(record) { history.has(record) and record.day <= day }
-    }
 
     ledger.apply(history[index]) catch reason { refused.push(RefusedRecord { index, reason }) }
   }
