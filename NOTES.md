@@ -32,6 +32,8 @@ claiming more rights and claiming fewer, the program claims fewer.
 - Records are replayed by date, and those of one day in the file's order.
 - Ids, holders, products and versions are compared exactly, including case. An order with several
   lines needs an id for each.
+- Words are quoted as in a shell, so outside quotes `ACME\Sales` is read as ACMESales. A `#` inside
+  a word, as in `C#`, doesn't begin a comment.
 - Seats acquired from another company need that company's purchase in the history, and then a
   transfer. Seats that were sold stay in the reports under their new holder.
 - A version can't be bought or converted to before its release date.
@@ -43,6 +45,8 @@ claiming more rights and claiming fewer, the program claims fewer.
 - A reinstatement pays only for the latest gap, so starting a new contract gives up that option.
 - Options are listed only for seats that were once covered. Seats are pooled for a conversion if
   they have the same holder, versions and lapse date, and a path that needs more isn't listed.
+- A conversion's "by" date comes from the paths that are open on the report's day. One that opens
+  later doesn't extend it.
 - A proof cites whole documents. If an upgrade pooled two purchases, each of its seats cites both.
 - A `--holder` or `--product` that matches no record up to the report's day is an error.
 - Seat counts, and their total, have to fit in a signed 64-bit number. An option that would break
