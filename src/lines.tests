@@ -1,5 +1,9 @@
 // How lines become words is tested through the two files that are made of them.
+import random
+import ./catalog { VersionName }
+import ./catalog_file
 import ./history_file
+import ./records { BatchName, Purchase, Record, Source }
 
 // Returns the holder of a purchase whose line ends with `written`.
 fn holder(written: Str) -> Text {
@@ -16,4 +20,52 @@ test "a name keeps its backslashes" {
 test "a quote inside a word is refused, and isn't dropped from the name" {
   written = each(`O'Neil's`, `Macy's # Bob's`, `"The ""Best"" Co"`)
   expect holder(written) fails BadFile { .. }
+}
+
+// Draws a name from characters that a shell, or some other format, would take for more than text.
+fn draw_name(edit rng: random.Rng) -> Text {
+  pieces: List<Text> = ["a", "n", "é", " ", "#", "$", "%", "&", ",", "`", `\`, `\`, "'", `"`]
+  var name = List.filled_by(rng.below(5), _ => copy pieces[rng.below(pieces.size)])
+  name.insert(rng.between(0, name.size), "Z")
+  name.join("")
+}
+
+// Writes a name as `written` wherever the files have one, and expects it to be read as `name`.
+fn expect_read_as(written: Str, name: Str) {
+  version = VersionName { product: name, version: name }
+  vendors = catalog_file.parse("release {written} {written} 1970-01-01")
+  expect vendors.find(version) is not none
+
+  history = history_file.parse("""
+    1970-01-01 {written} purchase 1 {written} {written} for {written}
+    1970-01-01 T transfer 1 of {written} to {written}  # Bob's "new" 12" desk
+    """)
+  source = Source { seats: 1, from: BatchName { record: name } }
+  expect history.records == [
+    Record { day: 0, id: name, action: :purchase(Purchase { seats: 1, version, holder: name }) },
+    Record { day: 0, id: "T", action: :change([source], :transfer(name)) },
+  ]
+}
+
+test "any name in quotes of a kind that it doesn't have is read as it was written" (seed: u64) {
+  var rng = random.new(seed)
+  name = draw_name(edit rng)
+  quote = each(`"`, "'")
+  if not name.contains(quote) { expect_read_as("{quote}{name}{quote}", name) }
+}
+
+test "any name without quotes is read as it was written, or else refused" (seed: u64) {
+  var rng = random.new(seed)
+  name = draw_name(edit rng).replace(" ", "")
+  if name.find_in(ascii_set(`'"`)) is none and not name.starts_with("#") {
+    expect_read_as(name, name)
+  } else if not is_quoted(name) {
+    expect holder(name) fails BadFile { .. }
+  }
+}
+
+fn is_quoted(word: Str) -> Bool {
+  [`"`, "'"].any(
+    quote => word.starts_with(quote) and word.ends_with(quote) and word.count(quote) == 2
+  )
 }
