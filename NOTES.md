@@ -32,8 +32,9 @@ claiming more rights and claiming fewer, the program claims fewer.
 - Records are replayed by date, and those of one day in the file's order.
 - Ids, holders, products and versions are compared exactly, including case. An order with several
   lines needs an id for each.
-- Words are quoted as in a shell, so outside quotes `ACME\Sales` is read as ACMESales. A `#` inside
-  a word, as in `C#`, doesn't begin a comment.
+- A name is read just as it's written, or refused. There are no escapes, so `ACME\Sales` keeps its
+  backslash. Quotes go around a whole name, and single ones will do, as in `'12" Records'`. A `#`
+  inside a word, as in `C#`, doesn't begin a comment.
 - Seats acquired from another company need that company's purchase in the history, and then a
   transfer. Seats that were sold stay in the reports under their new holder.
 - A version can't be bought or converted to before its release date.

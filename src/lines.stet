@@ -1,5 +1,5 @@
 // What the catalog's and the history's files share: lines of words, with quotes and # comments.
-import shlex
+import scan
 import ./batches { Seats }
 import ./catalog { VersionName }
 import ./days { Day }
@@ -12,8 +12,11 @@ pub data LineProblem { line_number: Int, message: Text }
 // Every line of a file that can't be used, so that they can all be corrected in one sitting.
 pub data BadFile { problems: List<LineProblem> }
 
-// One line's words, which are read from left to right.
-pub type Words { words: List<Text>, at: Size = 0 }
+// One line's words, which are read from left to right. Each is a piece of the line, as written.
+pub type Words { words: List<Str>, at: Size = 0 }
+
+const blanks = ascii_set(" \t\r")
+const word_ends = ascii_set(" \t\r\"'")
 
 // Passes each line that isn't blank to `handle`, with its number.
 pub fn for_each(text: Str, handle: fn(Int, edit Words) fails BadLine) {
@@ -21,16 +24,43 @@ pub fn for_each(text: Str, handle: fn(Int, edit Words) fails BadLine) {
   for index, line in text.trim_prefix("\u{FEFF}").lines() {
     line_number = index + 1
     {
-      split = shlex.split(line, skip_comments: true)
-        else fail BadLine { message: "a quote is left open" }
-      var words = Words { words: split }
-      if not split.is_empty() { handle(line_number, edit words) }
+      var words = Words { words: split(line) }
+      if not words.words.is_empty() { handle(line_number, edit words) }
     } catch e {
       problems.push(LineProblem { line_number, message: e.message })
     }
   }
 
   if not problems.is_empty() { fail BadFile { problems } }
+}
+
+// Returns the words before any comment. Quotes go around a whole word, and there are no escapes,
+// since a shell's rules would drop characters from names such as ACME\Sales and O'Neil's.
+fn split(line: Str) -> List<Str> {
+  var scanner = scan.new(line), words = List<Str>()
+  scanner.skip_while(blanks)
+  while scanner.peek_byte() is some(first) and first != '#' {
+    words.push(read_word(edit scanner))
+    if scanner.eat_while(blanks).is_empty() and not scanner.is_at_end() {
+      fail BadLine {
+        message: `a quote is inside a word: put the whole name in quotes, as "O'Neil"`,
+      }
+    }
+  }
+
+  words
+}
+
+fn read_word(edit scanner: scan.Scanner) -> Str {
+  for quote in [`"`, "'"] {
+    if scanner.eat(quote) {
+      word = scanner.eat_until_text(quote)
+      if not scanner.eat(quote) { fail BadLine { message: "a quote is left open" } }
+      return word
+    }
+  }
+
+  scanner.eat_until_one_of(word_ends)
 }
 
 // Describes what should have come in place of the next word.
