@@ -69,3 +69,15 @@ fn is_quoted(word: Str) -> Bool {
     quote => word.starts_with(quote) and word.ends_with(quote) and word.count(quote) == 2
   )
 }
+
+test "a comment ends with its line in a file whose lines end with CR alone" {
+  history = history_file.parse(
+    "2011-01-01 A purchase 10 Draw 1 for Acme # first\r2012-01-01 T transfer 10 of A to Rival\r"
+  )
+  expect history.records.map(record => copy record.id) == ["A", "T"]
+}
+
+test "a record that follows a comment and a word processor's line break isn't lost" {
+  text = "# Sold\u{2028}2012-01-01 T transfer 10 of A to Rival"
+  expect history_file.parse(text) fails BadFile { .. }
+}
