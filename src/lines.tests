@@ -81,3 +81,43 @@ test "a record that follows a comment and a word processor's line break isn't lo
   text = "# Sold\u{2028}2012-01-01 T transfer 10 of A to Rival"
   expect history_file.parse(text) fails BadFile { .. }
 }
+
+// Both files with the same layout, and the numbers of the lines that have an entry.
+data Files { catalog: Text = "", history: Text = "", line_numbers: List<Int> = [] }
+
+// Mixes entries, comments and blank lines, and ends each line with one of `endings`.
+fn draw_files(seed: u64, endings: [Str]) -> Files {
+  var rng = random.new(seed), files = Files {}
+  for line_number in 1..=8 {
+    if rng.below(3) > 0 {
+      files.catalog += "release Draw {line_number} 2010-01-01"
+      files.history += "2011-01-01 R{line_number} purchase 1 Draw 1 for Acme"
+      files.line_numbers.push(line_number)
+    }
+
+    rest = [" ", " #", "\t# {draw_name(edit rng)}"][rng.below(3)] + endings[rng.below(endings.size)]
+    files.catalog += rest
+    files.history += rest
+  }
+
+  files
+}
+
+test "every entry is read, with its line's number, however the lines end" (seed: u64) {
+  files = draw_files(seed, ["\n", "\r\n", "\r"])
+  expect history_file.parse(files.history).line_numbers == files.line_numbers
+  vendors = catalog_file.parse(files.catalog)
+  for number in files.line_numbers {
+    expect vendors.find(VersionName { product: "Draw", version: "{number}" }) is not none
+  }
+}
+
+// These are the rest of Unicode's line breaks. Editors don't agree on whether they end a line.
+test "a file with any other kind of line break is refused" (seed: u64) {
+  other = each("\u{b}", "\u{c}", "\u{85}", "\u{2028}", "\u{2029}")
+  files = draw_files(seed, ["\n", "\n", "\n", other])
+  if files.history.contains(other) {
+    expect history_file.parse(files.history) fails BadFile { .. }
+    expect catalog_file.parse(files.catalog) fails BadFile { .. }
+  }
+}
