@@ -35,6 +35,7 @@ claiming more rights and claiming fewer, the program claims fewer.
 - A name is read just as it's written, or refused. There are no escapes, so `ACME\Sales` keeps its
   backslash. Quotes go around a whole name, and single ones will do, as in `'12" Records'`. A `#`
   inside a word, as in `C#`, doesn't begin a comment.
+- Lines end with LF, CR LF or CR. Any other break, such as U+2028, is refused, even in a comment.
 - Seats acquired from another company need that company's purchase in the history, and then a
   transfer. Seats that were sold stay in the reports under their new holder.
 - A version can't be bought or converted to before its release date.

@@ -15,15 +15,20 @@ pub data BadFile { problems: List<LineProblem> }
 // One line's words, which are read from left to right. Each is a piece of the line, as written.
 pub type Words { words: List<Str>, at: Size = 0 }
 
-const blanks = ascii_set(" \t\r")
-const word_ends = ascii_set(" \t\r\"'")
+const blanks = ascii_set(" \t")
+const word_ends = ascii_set(" \t\"'")
 
-// Passes each line that isn't blank to `handle`, with its number.
+// Passes each line that isn't blank to `handle`, with its number. Lines end with LF, CR LF or CR.
 pub fn for_each(text: Str, handle: fn(Int, edit Words) fails BadLine) {
   var problems = List<LineProblem>()
-  for index, line in text.trim_prefix("\u{FEFF}").lines() {
+  with_line_feeds = text.replace("\r\n", "\n").replace("\r", "\n")
+  for index, line in with_line_feeds.trim_prefix("\u{FEFF}").lines() {
     line_number = index + 1
     {
+      if line.chars.any(is_odd_line_break) {
+        fail BadLine { message: "the line has a break that only some editors show, so retype it" }
+      }
+
       var words = Words { words: split(line) }
       if not words.words.is_empty() { handle(line_number, edit words) }
     } catch e {
@@ -32,6 +37,11 @@ pub fn for_each(text: Str, handle: fn(Int, edit Words) fails BadLine) {
   }
 
   if not problems.is_empty() { fail BadFile { problems } }
+}
+
+// After a comment, one of these may or may not be meant to begin an entry.
+fn is_odd_line_break(c: Char) -> Bool {
+  c is '\u{b}' | '\u{c}' | '\u{85}' | '\u{2028}' | '\u{2029}'
 }
 
 // Returns the words before any comment. Quotes go around a whole word, and there are no escapes,
