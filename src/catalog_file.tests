@@ -83,3 +83,8 @@ test "a line that contradicts an earlier one is reported" {
 test "a name can't hold a control character" {
   expect parse("release Dr\u{1b}aw 1 2010-03-01") fails BadFile { .. }
 }
+
+test "a backport that's listed above the versions that it followed is refused" {
+  expect problems(releases + "release Draw 1.5 2013-01-01 backport\nrelease Draw 3 2015-01-01")
+    == ["3: Draw 1.5 is a backport, so list it before a higher version that came out earlier"]
+}
