@@ -1,3 +1,4 @@
+import random
 import ./catalog { UpgradePath, Version, VersionName }
 import ./lines { BadFile }
 
@@ -87,4 +88,28 @@ test "a name can't hold a control character" {
 test "a backport that's listed above the versions that it followed is refused" {
   expect problems(releases + "release Draw 1.5 2013-01-01 backport\nrelease Draw 3 2015-01-01")
     == ["3: Draw 1.5 is a backport, so list it before a higher version that came out earlier"]
+}
+
+// Version N comes out on `release_days[N]`. Its line has the right date and mark, wherever it is.
+fn listing(release_days: [Int], order: [Int]) -> Text {
+  order
+    .map(number => {
+      day = release_days[number]
+      mark = if release_days[number..].any(higher => higher < day) { " backport" } else { "" }
+      "release Draw {number} {days.text(day)}{mark}"
+    })
+    .join("\n")
+}
+
+test "in whatever order releases are listed, the wrong one is never a day's highest" (seed: u64) {
+  var rng = random.new(seed)
+  numbers = List.filled_by(rng.between(2, 5), number => number)
+  release_days = rng.sample(numbers, numbers.size)
+  expect parse(listing(release_days, numbers)) succeeds
+
+  vendors = parse(listing(release_days, rng.sample(numbers, numbers.size))) catch _ { return }
+  for today in release_days {
+    highest = vendors.product(0).releases.last_where(release => release.day <= today)
+    expect highest?.name.to_int() == numbers.filter(number => release_days[number] <= today).max()
+  }
 }
