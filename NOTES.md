@@ -38,6 +38,7 @@ claiming more rights and claiming fewer, the program claims fewer.
 - Lines end with LF, CR LF or CR. Any other break, such as U+2028, is refused, even in a comment.
 - Seats acquired from another company need that company's purchase in the history, and then a
   transfer. Seats that were sold stay in the reports under their new holder.
+- A `backport` is refused unless the catalog has a higher version that came out by its day.
 - A version can't be bought or converted to before its release date.
 - A path within one product has to lead to a higher version. Paths aren't chained in one record.
 - Upgrades and trade-ins use the same paths. One record's base seats need one holder and one ratio.

@@ -50,7 +50,7 @@ pub fn Catalog.new() -> Catalog { Catalog {} }
 
 // Adds a version above those that the product has so far. Names such as XP and CS6 have no order of
 // their own, so the dates are checked to catch a list that's upside down. A backport is a version
-// that came out after higher ones.
+// that came out after higher ones, so check `misplaced_backports` once they've all been added.
 pub fn Catalog.add_release(edit self, name: VersionName, day: Day, is_backport: Bool = false) {
   if @find(name) is not none { fail CatalogError.repeated_release(name) }
   edit releases = @products.get_or_insert(name.product, Product {}).releases
@@ -59,6 +59,22 @@ pub fn Catalog.add_release(edit self, name: VersionName, day: Day, is_backport: 
   }
 
   releases.push(Release { name: name.version, day, is_backport })
+}
+
+// Returns the backports that no higher version came out before, or on the same day as. Each was
+// probably added by its date, and so outranks the versions that it should be below.
+pub fn Catalog.misplaced_backports(self) -> List<VersionName> {
+  var misplaced = List<VersionName>()
+  for name, product in @products {
+    for rank, release in product.releases {
+      higher = product.releases[rank + 1..]
+      if release.is_backport and higher.all(other => other.day > release.day) {
+        misplaced.push(VersionName { product: name, version: release.name })
+      }
+    }
+  }
+
+  misplaced
 }
 
 pub fn Catalog.add_path(

@@ -1,37 +1,49 @@
 // Reads a catalog from text. README.md describes the lines.
 import ./batches { Ratio }
-import ./catalog { Catalog, CatalogError, Reinstatement }
+import ./catalog { Catalog, CatalogError, Reinstatement, VersionName }
 import ./days { Period }
-import ./lines { BadLine, Words }
+import ./lines { BadFile, BadLine, LineProblem, Words }
+
+// The catalog so far, and the line that each of its releases is on.
+type Draft { vendors: Catalog, release_lines: Map<VersionName, Int> = Map() }
 
 pub fn parse(text: Str) -> Catalog {
-  var vendors = Catalog.new()
-  lines.for_each(text, (_, edit words) => {
-    add_line(edit vendors, edit words) catch CatalogError(e) { fail BadLine { message: "{e}" } }
+  var draft = Draft { vendors: Catalog.new() }
+  lines.for_each(text, (line_number, edit words) => {
+    add_line(edit draft, line_number, edit words) catch CatalogError(e) {
+      fail BadLine { message: "{e}" }
+    }
   })
 
-  vendors
+  problems = draft.vendors.misplaced_backports().map(name => LineProblem {
+    line_number: draft.release_lines[name],
+    message: "{name} is a backport, so list it before a higher version that came out earlier",
+  })
+
+  if not problems.is_empty() { fail BadFile { problems } }
+  draft.vendors
 }
 
-fn add_line(edit vendors: Catalog, edit words: Words) {
+fn add_line(edit draft: Draft, line_number: Int, edit words: Words) {
   if words.eat("release") {
-    add_release(edit vendors, edit words)
+    add_release(edit draft, line_number, edit words)
   } else if words.eat("path") {
-    add_path(edit vendors, edit words)
+    add_path(edit draft.vendors, edit words)
   } else if words.eat("reinstate") {
-    add_terms(edit vendors, edit words)
+    add_terms(edit draft.vendors, edit words)
   } else {
     fail words.expected("release, path or reinstate")
   }
 }
 
 // PRODUCT VERSION DATE [backport]
-fn add_release(edit vendors: Catalog, edit words: Words) {
+fn add_release(edit draft: Draft, line_number: Int, edit words: Words) {
   name = words.version()
   day = words.day()
   is_backport = words.eat("backport")
   words.end()
-  vendors.add_release(name, day, is_backport)
+  draft.vendors.add_release(name, day, is_backport)
+  draft.release_lines[name] = line_number
 }
 
 // PRODUCT VERSION to PRODUCT VERSION [at N:M] [from DATE] [until DATE]

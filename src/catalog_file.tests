@@ -1,6 +1,5 @@
 import random
-import ./catalog { UpgradePath, Version, VersionName }
-import ./lines { BadFile }
+import ./catalog { UpgradePath, Version }
 
 const releases = "release Draw 1 2010-03-01\nrelease Draw 2 2012-06-01\n"
 
@@ -14,6 +13,7 @@ test "reads every kind of line, with quotes, comments, CR LF and a byte-order ma
     "\u{FEFF}{releases}\r\n" + """
       release "Studio Suite" X 2014-01-01  # the bundle
       release Draw 2.1 2015-01-01 backport
+      release Draw 3 2014-06-01
       path Draw 2 to "Studio Suite" X at 3:2 from 1970-01-02 until 1970-01-04
       path Draw 1 to Draw 2
       reinstate Draw within 90 days
@@ -88,6 +88,11 @@ test "a name can't hold a control character" {
 test "a backport that's listed above the versions that it followed is refused" {
   expect problems(releases + "release Draw 1.5 2013-01-01 backport\nrelease Draw 3 2015-01-01")
     == ["3: Draw 1.5 is a backport, so list it before a higher version that came out earlier"]
+}
+
+test "a backport may come out on the same day as the higher version" {
+  expect problems(releases + "release Draw 2.1 2015-01-01 backport\nrelease Draw 3 2015-01-01")
+    == []
 }
 
 // Version N comes out on `release_days[N]`. Its line has the right date and mark, wherever it is.
