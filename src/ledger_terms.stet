@@ -46,7 +46,9 @@ pub spec fn Ledger.is_highest(self, id: BatchId, version: Version) -> Bool {
 }
 
 spec fn Ledger.may_be_next(self, record: Record) -> Bool {
-  not @entries.has(record.id) and @latest_day() <= record.day <= @day
+  not @entries.has(record.id)
+    and record.day <= @day
+    and (@batches.all.last() is not some(latest) or latest.details.since <= record.day)
 }
 
 spec fn Ledger.may_buy(self, purchase: Purchase, day: Day) -> Bool {
