@@ -15,6 +15,7 @@ pub data Evidence { grants: List<Grant>, lineage: List<BatchId> }
 
 pub fn of(ledger: Ledger, id: BatchId) -> Evidence {
   claim ledger.batches.is_proved_by(id, result.lineage)
+  claim every cited in result.lineage { ledger.batches.comes_from(id, cited) }
 
   // Each version that the seats may run is credited to a record of the lineage that gave it.
   claim every version: Version {
