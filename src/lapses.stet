@@ -47,7 +47,16 @@ pub fn list(ledger: Ledger) -> List<Lapse> {
 }
 
 fn describe(ledger: Ledger, day: Day, ids: [BatchId]) -> Lapse {
-  spec terms = ledger.vendors.terms(ledger.entitlement(ids[0]).rights.license)
+  spec held = ledger.entitlement(ids[0]).rights
+  spec terms = ledger.vendors.terms(held.license)
+
+  // The conversions are those that `exchanges` is proved to find, for the whole pool.
+  claim result.seats == ids.sum(id => ledger.batches.live[id])
+  claim ledger.is_highest(ids[0], result.highest)
+  claim every exchange: Exchange {
+    result.options.has(:convert(exchange))
+      == exchanges(ledger, held, result.highest, result.seats).has(exchange)
+  }
 
   // Paying for the gap is offered just while the vendor's terms allow it, up to the deadline.
   claim result.options.any(option => option is :pay_gap(_))
