@@ -1,34 +1,7 @@
 # Notes
 
 ## Open questions
-SPEC.md is a short brief, so these were decided without the owner. Where it was a choice between
-claiming more rights and claiming fewer, the program claims fewer.
-
-- **Does a license include older versions (downgrade rights)?** Assumed not. A seat may run the
-  version that it was licensed for, and those released while it was under maintenance.
-- **Does a contract grant the version that was already current when it began?** Assumed not, since
-  the spec grants "versions released while they run".
-- **Does maintenance survive an upgrade or a trade-in?** Assumed not. It ends with the base seats,
-  and the new seats need a contract of their own. It does follow seats that are transferred. There's
-  no warning, even if years were prepaid or the upgrade is to a lower version than maintenance gave,
-  and `options` doesn't list the new seats. The alternative is to carry it over within a product.
-- **What does reinstating mean?** Assumed to be paying for the gap, within a window that the vendor
-  sets, which then grants the versions released in the gap. The spec has no prices, so options are
-  given in seats and days.
-- **May a new contract start after a gap, without paying for it?** Assumed so. It grants nothing
-  that was released in the gap, and that gap can never be paid for afterwards, even under `anytime`.
-- **Should names that look alike be refused?** Assumed not. `Acme`, `ACME` and `Acme` with a pasted
-  no-break space after it are three holders, and `--holder Acme` shows one with no warning.
-- **Should a comment after an entry need a space after its `#`?** Assumed not. So without quotes,
-  `for Store #12` and `for Store #13` both mean the holder Store.
-- **Should a report say that it left out later records?** Assumed not. So a sale that's dated 2205
-  in place of 2025 is ignored, and its seats stay with the seller.
-- **Should options pool seats that lapsed on different days?** Assumed not. Two pools of 2 seats
-  aren't offered a 4:1 path, though the history would accept it.
-- **Should a "by" date look ahead?** Assumed not. It comes from the paths that are open on the
-  report's day, so it's too early if the same offer reopens the day after it closes.
-- **Should other projects be able to `stet add` the library?** Assumed not, so its callers have to
-  be in this project. Making it a package would move the modules, and the command to src/rights/.
+None.
 
 ## Rules that must always hold
 1. No seat is counted twice. An upgrade or a trade-in uses up its base seats, so they can't also be
@@ -54,12 +27,19 @@ claiming more rights and claiming fewer, the program claims fewer.
   transfer. Seats that were sold stay in the reports under their new holder.
 - A `backport` is refused unless the catalog has a higher version that came out by its day.
 - A version can't be bought or converted to before its release date.
+- A license doesn't include older versions. A contract doesn't grant the version that was already
+  current when it began.
 - A path within one product has to lead to a higher version. Paths aren't chained in one record.
 - Upgrades and trade-ins use the same paths. One record's base seats need one holder and one ratio.
 - A ratio isn't reduced, so 4:2 converts only in fours.
+- Maintenance ends with the base seats of an upgrade or a trade-in. The new seats need a contract of
+  their own, and `options` doesn't list them as lapsed.
 - Contracts may overlap, and a lapse ends them all. A lapse for seats that have already lapsed is
   accepted, but one for seats that were never covered is refused.
-- A reinstatement pays only for the latest gap, so starting a new contract gives up that option.
+- A reinstatement pays for the latest gap, and grants the versions released in it. A new contract
+  may start without that, but then the gap can never be paid for, even under `anytime`.
+- Options are given in seats and days, with no prices. A "by" date comes from the paths that are
+  open on the report's day, even if the same offer reopens the day after it closes.
 - Options are listed only for seats that were once covered. Seats are pooled for a conversion if
   they have the same holder, versions and lapse date, and a path that needs more isn't listed.
 - A proof cites whole documents. If an upgrade pooled two purchases, each of its seats cites both.
@@ -67,3 +47,4 @@ claiming more rights and claiming fewer, the program claims fewer.
 - A `--holder` or `--product` that matches no record up to the report's day is an error.
 - Seat counts, and their total, have to fit in a signed 64-bit number. An option that would break
   that limit isn't listed.
+- The library's callers have to be in this project, since another can't `stet add` it.
