@@ -184,6 +184,55 @@ test "a reader that goes away ends the tool with 141" with scenarios {
   })
 }
 
+const small_catalog = """
+  release Draw 1 2010-03-01
+  release Draw 2 2012-06-01
+  release Draw 3 2015-09-15
+  release Draw 4 2019-04-02
+  release Suite 1 2014-01-15
+  path Draw 1 to Draw 2
+  path Draw 2 to Suite 1 at 2:1
+  """
+
+fn with_history(history: Str, scene: fn()) {
+  scenarios.run(main, autostart: false, () => {
+    write_file("catalog", small_catalog)
+    write_file("history", history)
+    scene()
+  })
+}
+
+test "a store's number isn't taken for a comment" with scenarios {
+  history = """
+    2013-01-10 PO-1 purchase 5 Draw 2 for "Store #12"
+    2013-01-10 PO-2 purchase 7 Draw 2 for Store #13
+    """
+  with_history(history, () => {
+    expect run_command("seats catalog history --on 2025-06-01") == CommandResult {
+      exit_code: 1,
+      stderr: "history:2: a word begins with #: put the name in quotes, or a space after the #\n",
+    }
+  })
+}
+
+test "stores in quotes are kept apart, among comments" with scenarios {
+  history = """
+    #stores
+      #2013
+    2013-01-10 PO#1 purchase 5 Draw 2 for "Store #12" # see #4
+    2013-01-10 PO#2 purchase 7 Draw 2 for "Store #13" #
+    """
+  with_history(history, () => {
+    expect run_command("seats catalog history --on 2025-06-01") == printed("""
+      Seats on 2025-06-01
+
+      Holder     Product  Highest  Seats  Maintained  Purchases
+      Store #12  Draw     2            5           0  PO#1
+      Store #13  Draw     2            7           0  PO#2
+      """)
+  })
+}
+
 // Changes one byte of the example, or cuts it off there.
 fn damaged(original: [u8], position: u16, new_byte: u8?) -> Text {
   var input = copy original
