@@ -70,6 +70,30 @@ fn is_quoted(word: Str) -> Bool {
   )
 }
 
+fn draw_remark(seed: u64) -> Text {
+  var rng = random.new(seed)
+  pieces: List<Text> = ["#", "#", "#", " ", "\t", "\u{a0}", "12", "é", `"`]
+  List.filled_by(rng.below(6), _ => copy pieces[rng.below(pieces.size)]).join("")
+}
+
+test "text after an entry is ignored if its first word is a lone #, or else refused" (seed: u64) {
+  rest = each(" ", "\t", " #", " # ", "\t#\t") + draw_remark(seed)
+  release = "release Draw 1 2010-01-01"
+  if (rest.words().first() else "#") == "#" {
+    expect holder("Store{rest}") == "Store"
+    expect catalog_file.parse(release + rest) == catalog_file.parse(release)
+  } else {
+    expect holder("Store{rest}") fails BadFile { .. }
+    expect catalog_file.parse(release + rest) fails BadFile { .. }
+  }
+}
+
+test "a line whose first word begins with # is a comment, whatever follows" (seed: u64) {
+  line = each("#", " \t#", "\u{FEFF}#") + draw_remark(seed)
+  expect history_file.parse(line).records.is_empty()
+  expect catalog_file.parse(line) == catalog_file.parse("")
+}
+
 test "a comment ends with its line in a file whose lines end with CR alone" {
   history = history_file.parse(
     "2011-01-01 A purchase 10 Draw 1 for Acme # first\r2012-01-01 T transfer 10 of A to Rival\r"
