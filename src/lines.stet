@@ -49,7 +49,15 @@ fn is_odd_line_break(c: Char) -> Bool {
 fn split(line: Str) -> List<Str> {
   var scanner = scan.new(line), words = List<Str>()
   scanner.skip_while(blanks)
-  while scanner.peek_byte() is some(first) and first != '#' {
+  while not scanner.is_at_end() {
+    if scanner.eat("#") {
+      // After an entry, #12 could as well be the end of a name such as Store #12.
+      if words.is_empty() or scanner.peek_byte() is none | some(' ' | '\t') { break }
+      fail BadLine {
+        message: "a word begins with #: put the name in quotes, or a space after the #",
+      }
+    }
+
     words.push(read_word(edit scanner))
     if scanner.eat_while(blanks).is_empty() and not scanner.is_at_end() {
       fail BadLine {
