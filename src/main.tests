@@ -233,6 +233,34 @@ test "stores in quotes are kept apart, among comments" with scenarios {
   })
 }
 
+test "a pasted no-break space doesn't make a second holder" with scenarios {
+  history = """
+    2013-01-10 PO-1 purchase 5 Draw 2 for Acme
+    2012-07-01 PO-2 purchase 9 Draw 2 for Acme\u{a0}
+    """
+  with_history(history, () => {
+    expect run_command("seats catalog history --on 2025-06-01 --holder Acme") == CommandResult {
+      exit_code: 1,
+      stderr: "history:2: \"Acme\u{a0}\" differs only in case or spaces from \"Acme\" on line 1\n",
+    }
+  })
+}
+
+test "a holder's second spelling is refused even after the report's day" with scenarios {
+  history = """
+    2013-01-10 PO-1 purchase 5 Draw 2 for "Müller Labs"
+    2013-01-10 PO-2 purchase 7 Draw 2 for Acme
+    2026-01-10 TR-1 transfer 7 of PO-2 to "MÜLLER  labs"
+    """
+  with_history(history, () => {
+    expect run_command("seats catalog history --on 2025-06-01") == CommandResult {
+      exit_code: 1,
+      stderr: `history:3: "MÜLLER  labs" differs only in case or spaces from "Müller Labs"`
+        + " on line 1\n",
+    }
+  })
+}
+
 // Changes one byte of the example, or cuts it off there.
 fn damaged(original: [u8], position: u16, new_byte: u8?) -> Text {
   var input = copy original
