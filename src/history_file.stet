@@ -1,5 +1,6 @@
 // Reads a history from text. README.md describes the lines.
 import ./days { Day }
+import ./holders
 import ./lines { Words }
 import ./records {
   Action, BatchName, Conversion, ConversionKind, Purchase, Record, Source, Sources,
@@ -9,6 +10,17 @@ import ./records {
 pub data History { records: List<Record> = [], line_numbers: List<Int> = [] }
 
 pub fn parse(text: Str) -> History {
+  // No two of its holders look alike.
+  claim if succeeds {
+    every one in result.records {
+      every other in result.records {
+        if one.action.holder() is some(a) and other.action.holder() is some(b) {
+          a == b or holders.key(a) != holders.key(b)
+        }
+      }
+    }
+  }
+
   var history = History {}
   lines.for_each(text, (line_number, edit words) => {
     day = words.day()

@@ -13,6 +13,15 @@ pub type Action =
   | convert(base: Sources, Conversion)
   | change(sources: Sources, Change)
 
+// Returns the holder that a purchase or a transfer names.
+pub fn Action.holder(self) -> Str? {
+  match self {
+    :purchase(purchase) => purchase.holder
+    :change(_, :transfer(holder)) => holder
+    :convert(_, _) | :change(_, :maintenance(_)) => none
+  }
+}
+
 pub data Purchase { seats: Seats, version: VersionName, holder: Text }
 
 // Upgrades and trade-ins follow the same rules. The kind is kept to name the document in a proof.
