@@ -1,7 +1,10 @@
 # Notes
 
 ## Open questions
-None.
+- **Should more holders count as looking alike?** Assumed not, since the rule names only case and
+  white space. So there are still two holders if `é` is also typed as `e` and a combining accent, or
+  if one has a zero-width character, such as U+200B or U+FEFF. Lower case is Unicode's default, so
+  `STRASSE` isn't `Straße`, and the Turkish `İPEK` isn't `ipek`.
 
 ## Rules that must always hold
 1. No seat is counted twice. An upgrade or a trade-in uses up its base seats, so they can't also be
@@ -14,10 +17,11 @@ None.
 5. Seats are converted only along a path that the vendor offered on that day, at its ratio.
 6. A record that can't be true is refused, and changes nothing.
 7. Every option offered for lapsed seats can really be taken, and gives what it says.
+8. No history file that's accepted has two holders that look alike.
 
 ## Other rules that a user would notice
 - Records are replayed by date, and those of one day in the file's order.
-- Ids, holders, products and versions are compared exactly, including case. An order with several
+- Ids, products, versions and `--holder` are compared exactly, including case. An order with several
   lines needs an id for each.
 - A name is read just as it's written, or refused. There are no escapes, so `ACME\Sales` keeps its
   backslash. Quotes go around a whole name, and single ones will do, as in `'12" Records'`. A `#`

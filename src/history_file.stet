@@ -21,12 +21,17 @@ pub fn parse(text: Str) -> History {
     }
   }
 
-  var history = History {}
+  var history = History {}, spellings = holders.Spellings.new()
   lines.for_each(text, (line_number, edit words) => {
+    invariant every record in history.records {
+      if record.action.holder() is some(holder) { spellings.is_first(holder) }
+    }
+
     day = words.day()
     id = words.name("the record's id")
     action = read_action(edit words)
     words.end()
+    if action.holder() is some(holder) { spellings.add(holder, line_number) }
     history.records.push(Record { day, id, action })
     history.line_numbers.push(line_number)
   })
