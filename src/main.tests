@@ -261,6 +261,42 @@ test "a holder's second spelling is refused even after the report's day" with sc
   })
 }
 
+const prepaid = """
+  2010-04-01 PO-1 purchase 8 Draw 1 for Acme
+  2010-04-01 MA-1 maintain 8 of PO-1 until 2026-12-31
+
+  """
+
+test "an upgrade that throws away maintenance and a higher version is noted" with scenarios {
+  with_history(prepaid + "2015-10-01 UP-1 upgrade 8 of MA-1 to 8 Draw 2", () => {
+    expect run_command("options catalog history --on 2025-06-01") == printed("""
+      No lapsed maintenance on 2025-06-01
+
+      Note: UP-1 ended maintenance on 8 seats of MA-1, paid until 2026-12-31
+      Note: UP-1 gave up Draw 3 on 8 seats of MA-1, for Draw 2
+      """)
+  })
+}
+
+test "an upgrade's notes go by what the seats had on its own day" with scenarios {
+  history = prepaid + """
+    2015-09-14 UP-1 upgrade 3 of MA-1 to 3 Draw 2
+    2016-01-01 LA-1 lapse 5 of MA-1
+    2016-02-01 UP-2 upgrade 5 of LA-1 to 5 Draw 2
+    """
+  with_history(history, () => {
+    expect run_command("seats catalog history --on 2025-06-01") == printed("""
+      Seats on 2025-06-01
+
+      Holder  Product  Highest  Seats  Maintained  Purchases
+      Acme    Draw     2            8           0  PO-1
+
+      Note: UP-1 ended maintenance on 3 seats of MA-1, paid until 2026-12-31
+      Note: UP-2 gave up Draw 3 on 5 seats of LA-1, for Draw 2
+      """)
+  })
+}
+
 // Changes one byte of the example, or cuts it off there.
 fn damaged(original: [u8], position: u16, new_byte: u8?) -> Text {
   var input = copy original
