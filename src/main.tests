@@ -5,6 +5,7 @@ import server/scenarios { CommandResult, run_command, start_command, write_file 
 import ./days { Day }
 import ./model { Story, random_stories }
 import ./model_files
+import ./model_notes
 import ./records { Record }
 
 const catalog_bytes: [u8] = embed "../example/catalog.txt"
@@ -353,6 +354,15 @@ fn model_rows(story: Story, day: Day) -> List<Text> {
   })
 }
 
+// Returns the lines that the model expects after the body of any report.
+fn model_ending(story: Story, day: Day, filter: Filter) -> List<Text> {
+  notes = model_notes.of_conversions(story, day)
+    .filter(note => filter.holder is none or filter.holder == note.holder)
+    .filter(note => filter.product is not some(product) or note.products.has(product))
+    .map(note => copy note.text)
+  if notes.is_empty() { [] } else { [""] + notes }
+}
+
 test "the command reports the model's seats on any day, from a jumbled file" (seed: u64)
     with scenarios {
   scenarios.run(main, autostart: false, () => {
@@ -367,10 +377,41 @@ test "the command reports the model's seats on any day, from a jumbled file" (se
       expect answer.exit_code == 0
       rows = answer.stdout.lines().map(line => line.words().list().join(" "))
       expected = model_rows(story, day)
+      ending = model_ending(story, day, Filter {})
       if expected.is_empty() {
-        expect rows == ["No seats on {days.text(day)}"]
+        expect rows == ["No seats on {days.text(day)}"] + ending
       } else {
-        expect rows[3..] == expected
+        expect rows[3..] == expected + ending
+      }
+    }
+  })
+}
+
+test "every report ends with the model's notes, under any filter" (seed: u64) with scenarios {
+  scenarios.run(main, autostart: false, () => {
+    var rng = random.stream(seed, 1)
+    for story in model_notes.stories(seed) {
+      records = story.accepted()
+      in_file = jumbled(edit rng, records).map(step => copy records[step])
+      write_file("catalog", model_files.catalog_text(story.world))
+      write_file("history", model_files.history_text(in_file))
+      day = story.ledger.day + rng.between(-5, 10)
+      seats = story.seats_on(day)
+      for report in ["seats", "proof", "options"] {
+        var command = "{report} catalog history --on {days.text(day)}", filter = Filter {}
+        if rng.choice(seats) is some(seat) {
+          if rng.below(2) == 0 { filter.holder = seat.holder }
+          if rng.below(2) == 0 { filter.product = story.world.product(seat.license) }
+        }
+
+        if filter.holder is some(holder) { command += " --holder \"{holder}\"" }
+        if filter.product is some(product) { command += " --product \"{product}\"" }
+        answer = run_command(command)
+        expect answer.exit_code == 0
+        rows = answer.stdout.lines().map(line => "{line}")
+        body_end = rows.find_last_where(row => row != "" and not row.starts_with("Note: "))
+          else panic("a report has a title")
+        expect rows[body_end + 1..] == model_ending(story, day, filter)
       }
     }
   })

@@ -36,7 +36,7 @@ pub fn Seat.highest(self, world: World, on: Day) -> Int {
 }
 
 // Returns the seats after a record, or none if it should be refused.
-fn after(world: World, before: [Seat], record: Record) -> List<Seat>? {
+pub fn after(world: World, before: [Seat], record: Record) -> List<Seat>? {
   var seats = copy before
   match record.action {
     :purchase(Purchase { seats: count, version, holder }) => {
@@ -65,7 +65,7 @@ fn after(world: World, before: [Seat], record: Record) -> List<Seat>? {
   seats
 }
 
-fn remove_seats(edit seats: List<Seat>, sources: [Source]) -> List<Seat>? {
+pub fn remove_seats(edit seats: List<Seat>, sources: [Source]) -> List<Seat>? {
   var removed = List<Seat>()
   for source in sources {
     for _ in 0..source.seats {
