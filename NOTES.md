@@ -18,6 +18,8 @@
 6. A record that can't be true is refused, and changes nothing.
 7. Every option offered for lapsed seats can really be taken, and gives what it says.
 8. No history file that's accepted has two holders that look alike.
+9. Every conversion that gives up paid days or a higher version is noted, and no other.
+10. Notes change no seat, version, proof or option.
 
 ## Other rules that a user would notice
 - Records are replayed by date, and those of one day in the file's order.

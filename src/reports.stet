@@ -6,6 +6,7 @@ import ./evidence
 import ./holdings
 import ./lapses { Lapse, Option }
 import ./ledger { Entitlement, Ledger }
+import ./losses { Loss }
 
 // Narrows a report. The whole history is still replayed.
 pub data Filter { holder: Text? = none, product: Text? = none }
@@ -16,6 +17,18 @@ pub fn Filter.matches(self, ledger: Ledger, entitlement: Entitlement) -> Bool {
 }
 
 pub fn seats(ledger: Ledger, filter: Filter) -> Text {
+  describe_seats(ledger, filter) + notes(ledger, filter)
+}
+
+pub fn proofs(ledger: Ledger, filter: Filter) -> Text {
+  describe_proofs(ledger, filter) + notes(ledger, filter)
+}
+
+pub fn options(ledger: Ledger, filter: Filter) -> Text {
+  describe_lapses(ledger, filter) + notes(ledger, filter)
+}
+
+fn describe_seats(ledger: Ledger, filter: Filter) -> Text {
   var rows: List<List<Text>> = [
     ["Holder", "Product", "Highest", "Seats", "Maintained", "Purchases"],
   ]
@@ -37,7 +50,7 @@ pub fn seats(ledger: Ledger, filter: Filter) -> Text {
     + unicode.format_table(rows, [:left, :left, :left, :right, :right])
 }
 
-pub fn proofs(ledger: Ledger, filter: Filter) -> Text {
+fn describe_proofs(ledger: Ledger, filter: Filter) -> Text {
   var sections = List<Text>()
   for holding in holdings.list(ledger) {
     for id in holding.batches {
@@ -99,7 +112,7 @@ fn describe_step(ledger: Ledger, id: BatchId) -> Text {
   }
 }
 
-pub fn options(ledger: Ledger, filter: Filter) -> Text {
+fn describe_lapses(ledger: Ledger, filter: Filter) -> Text {
   sections = lapses.list(ledger)
     .filter(lapse => filter.matches(ledger, ledger.entitlement(lapse.batches[0])))
     .map(lapse => describe_lapse(ledger, lapse))
@@ -147,4 +160,28 @@ fn describe_option(ledger: Ledger, lapse: Lapse, option: Option) -> Text {
 
 fn by_day(deadline: Day) -> Text {
   if deadline == days.all_time.last { "" } else { " by {days.text(deadline)}" }
+}
+
+// Returns the notes that end every report, after a blank line, or "" if there are none.
+fn notes(ledger: Ledger, filter: Filter) -> Text {
+  var text = ""
+  for loss in losses.list(ledger) {
+    if [loss.base, loss.made].any(id => filter.matches(ledger, ledger.entitlement(id))) {
+      text += "Note: {describe_loss(ledger, loss)}\n"
+    }
+  }
+
+  if text.is_empty() { "" } else { "\n{text}" }
+}
+
+fn describe_loss(ledger: Ledger, loss: Loss) -> Text {
+  made = ledger.entitlement(loss.made)
+  taken = "{loss.seats.with_noun("seat")} of {ledger.entitlement(loss.base).name}"
+  match loss.what {
+    :maintenance(until) => "{made.name} ended maintenance on {taken}, paid until {days.text(until)}"
+    :higher_version(had) => {
+      got = ledger.vendors.name(made.rights.license)
+      "{made.name} gave up {ledger.vendors.name(had)} on {taken}, for {got}"
+    }
+  }
 }
