@@ -298,6 +298,50 @@ test "an upgrade's notes go by what the seats had on its own day" with scenarios
   })
 }
 
+test "a sale with a mistyped year is noted, after a pooled trade-in's notes" with scenarios {
+  history = """
+    2013-01-10 PO-1 purchase 6 Draw 2 for Acme
+    2013-01-10 PO-2 purchase 1 Draw 2 for Acme
+    2013-02-01 MA-1 maintain 4 of PO-1 and 1 of PO-2 until 2014-07-01
+    2013-02-01 MA-2 maintain 2 of PO-1 until 2014-06-30
+    2014-06-30 TI-1 trade-in 1 of MA-1 part 2 and 2 of MA-2 and 3 of MA-1 part 1 to 3 Suite 1
+    2205-01-10 TR-1 transfer 3 of TI-1 to Beta
+    """
+  with_history(history, () => {
+    expect run_command("seats catalog history --on 2025-06-01 --product Suite") == printed("""
+      Seats on 2025-06-01
+
+      Holder  Product  Highest  Seats  Maintained  Purchases
+      Acme    Suite    1            3           0  PO-1, PO-2
+
+      Note: TI-1 ended maintenance on 1 seat of MA-1 part 2, paid until 2014-07-01
+      Note: TI-1 ended maintenance on 3 seats of MA-1 part 1, paid until 2014-07-01
+      Note: left out 1 record dated after 2025-06-01; the latest is TR-1, dated 2205-01-10
+      """)
+  })
+}
+
+test "later records are noted whatever the filter, and a tie goes to the last" with scenarios {
+  history = prepaid + """
+    2015-10-01 UP-1 upgrade 8 of MA-1 to 8 Draw 2
+    2026-03-01 TR-2 transfer 1 of UP-1 to Gamma
+    2026-03-01 TR-1 transfer 1 of UP-1 to Gamma
+    2025-06-02 PO-3 purchase 1 Draw 4 for Acme
+    2025-06-01 PO-2 purchase 2 Draw 4 for Beta
+    """
+  with_history(history, () => {
+    expect run_command("proof catalog history --on 2025-06-01 --holder Beta") == printed("""
+      Proof of seats on 2025-06-01
+
+      PO-2: Beta holds 2 seats of Draw 4
+        May run Draw 4, licensed by PO-2
+        2025-06-01  PO-2  purchase 2 seats of Draw 4 for Beta
+
+      Note: left out 3 records dated after 2025-06-01; the latest is TR-1, dated 2026-03-01
+      """)
+  })
+}
+
 // Changes one byte of the example, or cuts it off there.
 fn damaged(original: [u8], position: u16, new_byte: u8?) -> Text {
   var input = copy original
