@@ -400,10 +400,11 @@ fn model_rows(story: Story, day: Day) -> List<Text> {
 
 // Returns the lines that the model expects after the body of any report.
 fn model_ending(story: Story, day: Day, filter: Filter) -> List<Text> {
-  notes = model_notes.of_conversions(story, day)
+  var notes = model_notes.of_conversions(story, day)
     .filter(note => filter.holder is none or filter.holder == note.holder)
     .filter(note => filter.product is not some(product) or note.products.has(product))
     .map(note => copy note.text)
+  if model_notes.of_later_records(story, day) is some(note) { notes.push(note) }
   if notes.is_empty() { [] } else { [""] + notes }
 }
 

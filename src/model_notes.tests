@@ -49,6 +49,15 @@ fn of_batch(world: World, record: Record, made: Conversion, name: Str, base: [Se
   texts.map(text => Note { text, holder: seat.holder, products })
 }
 
+// A story's records are in order of date, and those of one day in the file's order.
+pub fn of_later_records(story: Story, day: Day) -> Text? {
+  later = story.accepted().filter(record => record.day > day)
+  latest = try later.last()
+  count: Text = if later.size == 1 { "1 record" } else { "{later.size} records" }
+  "Note: left out {count} dated after {days.text(day)};"
+    + " the latest is {latest.id}, dated {days.text(latest.day)}"
+}
+
 // Few random conversions take seats that were ever covered, so these stories end with some that do.
 pub fn stories(seed: u64) -> List<Story> {
   var rng = random.stream(seed, 2), all = random_stories(seed)
