@@ -50,7 +50,10 @@
   they have the same holder, versions and lapse date, and a path that needs more isn't listed.
 - A proof cites whole documents. If an upgrade pooled two purchases, each of its seats cites both.
   So 2,000 pooled purchases that are then split 2,000 ways make a `proof` report of over 300 MB.
-- A `--holder` or `--product` that matches no record up to the report's day is an error.
+- A `--holder` or `--product` that matches no record up to the report's day is an error, and so
+  has no notes.
+- Notes on conversions come in replay order, with their batches in the order taken. Of several
+  records left out on the latest day, the note names the last in the file.
 - Seat counts, and their total, have to fit in a signed 64-bit number. An option that would break
   that limit isn't listed.
 - The library's callers have to be in this project, since another can't `stet add` it.

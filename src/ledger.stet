@@ -8,7 +8,7 @@ import ./days { Day }
 import ./maintenance
 import ./provenance { follows, inherits, is_changed_from, is_made_by, is_open_to }
 import ./records {
-  BatchName, Change, Conversion, Purchase, Record, Refusal, Shortage, Source, Sources,
+  BatchName, Change, Conversion, LeftOut, Purchase, Record, Refusal, Shortage, Source, Sources,
 }
 import ./rights { Rights }
 
@@ -23,6 +23,7 @@ pub type Ledger {
   pub readonly vendors: Catalog,
   pub readonly day: Day,
   pub readonly batches: Batches<Entitlement>,
+  pub readonly left_out: LeftOut?,  // the records of its history that are dated after `day`
   entries: Map<Text, Entry> = Map(),
 }
   // A seat's license changes only in a conversion that its vendor offered that day, at that ratio.
@@ -67,6 +68,7 @@ const takers_to_name = 5
 // fails with all that were, since a ledger that skipped a transfer would show seats that are gone.
 pub fn replay(take vendors: Catalog, history: [Record], day: Day) -> Ledger {
   claim if succeeds { identical(result.vendors, old vendors) and result.day == day }
+  claim if succeeds { result.left_out == records.left_out(history, day) }
 
   // The ledger has every record up to the day, and no others.
   claim if succeeds {
@@ -92,7 +94,8 @@ pub fn replay(take vendors: Catalog, history: [Record], day: Day) -> Ledger {
   order.retain(index => history[index].day <= day)
   order.sort_by_int(index => history[index].day)
 
-  var ledger = Ledger.new(vendors, day), refused = List<RefusedRecord>()
+  var ledger = Ledger.new(vendors, day, records.left_out(history, day))
+  var refused = List<RefusedRecord>()
   for done, index in order {
     invariant refused.size > 0
       or every earlier in order[..done] { ledger.accepted(history[earlier].id) == history[earlier] }
@@ -104,8 +107,8 @@ pub fn replay(take vendors: Catalog, history: [Record], day: Day) -> Ledger {
   ledger
 }
 
-pub fn Ledger.new(take vendors: Catalog, day: Day) -> Ledger {
-  Ledger { vendors, day, batches: Batches.new() }
+pub fn Ledger.new(take vendors: Catalog, day: Day, take left_out: LeftOut? = none) -> Ledger {
+  Ledger { vendors, day, batches: Batches.new(), left_out }
 }
 
 // Adds a record, which can't be dated before the previous one or after the ledger's day.

@@ -33,7 +33,11 @@ test "seats are counted by highest version" with scenarios {
       Acme       Studio Suite  2018        15           0  PO-1, PO-2
       Acme Labs  Draw          1           20           0  PO-1
       """)
-    expect run_command("seats catalog history --on 2010-01-01") == printed("No seats on 2010-01-01")
+    expect run_command("seats catalog history --on 2010-01-01") == printed("""
+      No seats on 2010-01-01
+
+      Note: left out 8 records dated after 2010-01-01; the latest is RE-1, dated 2025-01-06
+      """)
   })
 }
 
@@ -108,8 +112,11 @@ test "lapsed seats are listed with their options" with scenarios {
         - Buy: 15 new seats of Draw 5, then start a contract
         - Start a new contract: get only what's released from then on
       """)
-    expect run_command("options catalog history --on 2018-12-31")
-      == printed("No lapsed maintenance on 2018-12-31")
+    expect run_command("options catalog history --on 2018-12-31") == printed("""
+      No lapsed maintenance on 2018-12-31
+
+      Note: left out 4 records dated after 2018-12-31; the latest is RE-1, dated 2025-01-06
+      """)
     early = run_command("options catalog history --on 2019-01-02").stdout
     expect early.contains("a gap of 1 day so far, and get no higher version yet")
     expect early.contains("Trade in by 2020-12-31: turn 44 seats into 22 of Studio Suite 2018")
@@ -126,6 +133,8 @@ test "a report can be narrowed, but not to a name that nobody has" with scenario
         Acme    Draw     4           55          55  PO-1
         Acme    Draw     3           15           0  PO-1
         Acme    Draw     1           20           0  PO-1
+
+        Note: left out 2 records dated after 2020-01-01; the latest is RE-1, dated 2025-01-06
         """)
     expect run_command(`options catalog history --on 2025-06-01 --holder "Acme Labs"`)
       == printed("No lapsed maintenance on 2025-06-01")

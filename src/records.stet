@@ -48,6 +48,30 @@ BatchName is Shown {
 pub data Source { seats: Seats, from: BatchName }
 pub type Sources = List<Source> where it.size > 0
 
+// The records of a history that are dated after some day.
+pub data LeftOut { count: Int, latest: Record }
+
+pub fn left_out(history: [Record], day: Day) -> LeftOut? {
+  claim (result is none) == every record in history { record.day <= day }
+  claim if result is some(later) {
+    later.count + history.count(record => record.day <= day) == history.size
+  }
+
+  // Of several on the latest day, it's the last.
+  claim if result is some(later) {
+    any at, record in history {
+      record == later.latest and every other_at, other in history {
+        other.day < record.day or (other.day == record.day and other_at <= at)
+      }
+    }
+  }
+
+  last_day = try history.map(record => record.day).max()
+  if last_day <= day { return none }
+  latest = try history.last_where(record => record.day == last_day)
+  LeftOut { count: history.count(record => record.day > day), latest }
+}
+
 pub type Refusal =
   | out_of_order
   | repeated_id

@@ -171,6 +171,11 @@ fn notes(ledger: Ledger, filter: Filter) -> Text {
     }
   }
 
+  if ledger.left_out is some(later) {
+    text += "Note: left out {later.count.with_noun("record")} dated after {days.text(ledger.day)}"
+    text += "; the latest is {later.latest.id}, dated {days.text(later.latest.day)}\n"
+  }
+
   if text.is_empty() { "" } else { "\n{text}" }
 }
 
