@@ -40,3 +40,17 @@ awk 'BEGIN {
 "$PROGRAM" proof catalog history --on 2025-12-31 > out
 test "$(grep -c ' transfer 1 of ' out)" = 100000
 grep -q 'licensed by T0$' out
+
+# Each of 40,000 upgrades gives up paid days and a higher version, and 1,200 sales are misdated.
+awk 'BEGIN {
+  print "2010-07-01 A purchase 40000 P0 v2010 for H0"
+  print "2010-07-01 M maintain 40000 of A until 2026-12-31"
+  for (step = 1; step <= 40000; step++) print "2020-01-01 U" step, "upgrade 1 of M to 1 P0 v2011"
+  for (step = 1; step <= 1200; step++) print "2205-01-01 T" step, "transfer 1 of U" step, "to H1"
+}' > history
+echo 'path P0 v2010 to P0 v2011' >> catalog
+
+"$PROGRAM" seats catalog history --on 2025-12-31 > out
+test "$(grep -c '^Note: U' out)" = 80000
+test "$(tail -n 1 out)" = \
+  'Note: left out 1,200 records dated after 2025-12-31; the latest is T1200, dated 2205-01-01'
