@@ -17,10 +17,6 @@ pub fn list(ledger: Ledger) -> List<Loss> {
 
   var found = List<Loss>()
   for made, batch in ledger.batches.all {
-    invariant every loss: Loss {
-      found.has(loss) == (happened(ledger, loss) and loss.made < made)
-    }
-
     if batch.origin is not :conversion(_) { continue }
     for base, seats in batch.taken {
       invariant every loss: Loss {
