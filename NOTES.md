@@ -1,10 +1,10 @@
 # Notes
 
 ## Open questions
-- **Should more holders count as looking alike?** Assumed not, since the rule names only case and
-  white space. So there are still two holders if `é` is also typed as `e` and a combining accent, or
-  if one has a zero-width character, such as U+200B or U+FEFF. Lower case is Unicode's default, so
-  `STRASSE` isn't `Straße`, and the Turkish `İPEK` isn't `ipek`.
+- **May a seat downgrade from a backport?** Assumed so, since it's a version that the seat was given.
+  So with `downgrade Draw 1 version`, a license for the backport Draw 2.5 may also run Draw 2.
+- **Does the limit on installs apply to the whole file?** Assumed so, as the limit on seats does to
+  the whole history, and not to each holder and version by itself.
 
 ## Rules that must always hold
 1. No seat is counted twice. An upgrade or a trade-in uses up its base seats, so they can't also be
@@ -20,11 +20,19 @@
 8. No history file that's accepted has two holders that look alike.
 9. Every conversion that gives up paid days or a higher version is noted, and no other.
 10. Notes change no seat, version, proof or option.
+11. Downgrade rights open no path, and change no highest version, option or note.
+12. In an audit, no seat covers two installs, another holder's install, or a version that it may not
+    run.
+13. An audit is never short by more than it must be: no other pairing covers more installs.
+14. In an audit, each live seat is either used or spare, and each install either covered or short.
 
 ## Other rules that a user would notice
 - Records are replayed by date, and those of one day in the file's order.
 - Ids, products, versions and `--holder` are compared exactly, including case. An order with several
   lines needs an id for each.
+- Only case and white space make holders look alike. So there are still two holders if `é` is also
+  typed as `e` and a combining accent, or if one has a zero-width character. Lower case is Unicode's
+  default, so `STRASSE` isn't `Straße`, and the Turkish `İPEK` isn't `ipek`.
 - A name is read just as it's written, or refused. There are no escapes, so `ACME\Sales` keeps its
   backslash. Quotes go around a whole name, and single ones will do, as in `'12" Records'`. A `#`
   inside a word, as in `C#`, doesn't begin a comment.
@@ -33,8 +41,10 @@
   transfer. Seats that were sold stay in the reports under their new holder.
 - A `backport` is refused unless the catalog has a higher version that came out by its day.
 - A version can't be bought or converted to before its release date.
-- A license doesn't include older versions. A contract doesn't grant the version that was already
-  current when it began.
+- A license includes older versions only by a `downgrade` line. A contract doesn't grant the version
+  that was already current when it began.
+- A downgrade's N versions are counted from each version that the seat was given, and those that it
+  may run anyway count among them.
 - A path within one product has to lead to a higher version. Paths aren't chained in one record.
 - Upgrades and trade-ins use the same paths. One record's base seats need one holder and one ratio.
 - A ratio isn't reduced, so 4:2 converts only in fours.
@@ -50,8 +60,17 @@
   they have the same holder, versions and lapse date, and a path that needs more isn't listed.
 - A proof cites whole documents. If an upgrade pooled two purchases, each of its seats cites both.
   So 2,000 pooled purchases that are then split 2,000 ways make a `proof` report of over 300 MB.
-- A `--holder` or `--product` that matches no record up to the report's day is an error, and so
-  has no notes.
+- A `--holder` or `--product` that matches no record up to the report's day, and in an audit no
+  install either, is an error, and so has no notes. Given both, one record or install has to match
+  both.
+- The installs are only read once the catalog and the history are accepted. Their holders are
+  compared with all of the history's, even those of records that are left out.
+- An install's line is refused if it would take the file's total past the limit on seats. A refused
+  line adds nothing to that total.
+- An audit lists spare seats on a line for each batch. With nothing installed, it still has its
+  first line and its spare seats.
+- An audit's rules settle how many of each version are covered, and how many of each batch are used.
+  Within that, it doesn't look for the pairing with the fewest downgrades.
 - Notes on conversions come in replay order, with their batches in the order taken. Of several
   records left out on the latest day, the note names the last in the file.
 - Seat counts, and their total, have to fit in a signed 64-bit number. An option that would break
