@@ -1,4 +1,4 @@
-// The vendors' side of the story: release dates, upgrade paths and terms for reinstatement.
+// The vendors' side of the story: release dates, upgrade paths, and each product's terms.
 import ./batches { Ratio }
 import ./days { Day, Period }
 
@@ -20,7 +20,16 @@ pub data Release { name: Text, day: Day, is_backport: Bool, paths: List<UpgradeP
 // How long a gap in maintenance the vendor lets a customer pay for.
 pub type Reinstatement = not_offered | within(days: Size) | any_time
 
-pub data Product { releases: List<Release> = [], reinstatement: Reinstatement = :not_offered }
+pub type VersionCount = Int where it >= 1
+
+// How far below its own versions a seat may go. A `depth` of none is all the way.
+pub data Downgrade { depth: VersionCount?, while_maintained: Bool = false }
+
+pub data Product {
+  releases: List<Release> = [],
+  reinstatement: Reinstatement = :not_offered,
+  downgrade: Downgrade? = none,
+}
 
 pub type Catalog { products: Map<Text, Product> = Map() }
 
@@ -31,6 +40,7 @@ pub type CatalogError =
   | release_out_of_order(VersionName)
   | path_not_upward
   | repeated_terms(Text)
+  | repeated_downgrade(Text)
 
 CatalogError is Shown {
   fn text(self) -> Text {
@@ -42,6 +52,7 @@ CatalogError is Shown {
         "{name} came out before a lower version: list the lowest first, or mark that one backport"
       :path_not_upward => "a path within one product has to lead to a higher version"
       :repeated_terms(product) => "{product} already has terms for reinstatement"
+      :repeated_downgrade(product) => "{product} already has downgrade rights"
     }
   }
 }
@@ -98,6 +109,12 @@ pub fn Catalog.offer_reinstatement(edit self, product_name: Str, terms: Reinstat
   edit product = @products.get(product_name) else fail CatalogError.unknown_product(product_name)
   if product.reinstatement is not :not_offered { fail CatalogError.repeated_terms(product_name) }
   product.reinstatement = terms
+}
+
+pub fn Catalog.allow_downgrade(edit self, product_name: Str, terms: Downgrade) {
+  edit product = @products.get(product_name) else fail CatalogError.unknown_product(product_name)
+  if product.downgrade is not none { fail CatalogError.repeated_downgrade(product_name) }
+  product.downgrade = terms
 }
 
 pub fn Catalog.find(self, name: VersionName) -> Version? {

@@ -1,6 +1,6 @@
 // Reads a catalog from text. README.md describes the lines.
 import ./batches { Ratio }
-import ./catalog { Catalog, CatalogError, Reinstatement, VersionName }
+import ./catalog { Catalog, CatalogError, Downgrade, Reinstatement, VersionCount, VersionName }
 import ./days { Period }
 import ./lines { BadFile, BadLine, LineProblem, Words }
 
@@ -31,8 +31,10 @@ fn add_line(edit draft: Draft, line_number: Int, edit words: Words) {
     add_path(edit draft.vendors, edit words)
   } else if words.eat("reinstate") {
     add_terms(edit draft.vendors, edit words)
+  } else if words.eat("downgrade") {
+    add_downgrade(edit draft.vendors, edit words)
   } else {
-    fail words.expected("release, path or reinstate")
+    fail words.expected("release, path, reinstate or downgrade")
   }
 }
 
@@ -78,4 +80,22 @@ fn add_terms(edit vendors: Catalog, edit words: Words) {
 
   words.end()
   vendors.offer_reinstatement(product, terms)
+}
+
+// PRODUCT N versions [while maintained], or PRODUCT any [while maintained]
+fn add_downgrade(edit vendors: Catalog, edit words: Words) {
+  product = words.name("a product")
+  var depth: VersionCount? = none
+  if not words.eat("any") {
+    depth = words.read<VersionCount>("any, or a number of versions from 1 up", word => {
+      VersionCount.of(try word.parse_digits(10))
+    })
+
+    if not words.eat("version") { words.keyword("versions") }
+  }
+
+  while_maintained = words.eat("while")
+  if while_maintained { words.keyword("maintained") }
+  words.end()
+  vendors.allow_downgrade(product, Downgrade { depth, while_maintained })
 }

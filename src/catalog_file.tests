@@ -50,7 +50,7 @@ test "every bad line is reported" {
       """
   )
     == [
-      `3: expected release, path or reinstate, but found "sell"`,
+      `3: expected release, path, reinstate or downgrade, but found "sell"`,
       `4: expected a date as YYYY-MM-DD, but found "2013-02-29"`,
       `5: expected the end of the line, but found "soon"`,
       `6: a quote is left open`,
@@ -78,6 +78,40 @@ test "a line that contradicts an earlier one is reported" {
       "4: Draw 3 came out before a lower version: list the lowest first, or mark that one backport",
       "5: a path within one product has to lead to a higher version",
       "7: Draw already has terms for reinstatement",
+    ]
+}
+
+test "reads each form of downgrade rights" {
+  (form, depth) = each<(Str, VersionCount?)>(
+    ("1 version", 1),
+    ("1 versions", 1),
+    ("2 version", 2),
+    ("9223372036854775807 versions", Int.max_value()),
+    ("any", none),
+  )
+  ending = each("", " while maintained")
+  expect parse("{releases}downgrade Draw {form}{ending}").product(0).downgrade
+    == Downgrade { depth, while_maintained: ending != "" }
+}
+
+test "a product has at most one downgrade line, below its first release" {
+  expect problems(
+    "downgrade Draw any\n" + releases + """
+      downgrade Draw 0 versions
+      downgrade Draw 2
+      downgrade Draw any versions
+      downgrade Draw any while
+      downgrade Draw any
+      downgrade Draw 1 version while maintained
+      """
+  )
+    == [
+      "1: no release of Draw has been listed",
+      `4: expected any, or a number of versions from 1 up, but found "0"`,
+      `5: expected "versions", but found the end of the line`,
+      `6: expected the end of the line, but found "versions"`,
+      `7: expected "maintained", but found the end of the line`,
+      "9: Draw already has downgrade rights",
     ]
 }
 

@@ -167,7 +167,7 @@ test "bad lines and refused records are listed in place of a report" with scenar
     write_file("bad", "buy")
     expect run_command("seats bad history") == CommandResult {
       exit_code: 1,
-      stderr: "bad:1: expected release, path or reinstate, but found \"buy\"\n",
+      stderr: "bad:1: expected release, path, reinstate or downgrade, but found \"buy\"\n",
     }
 
     expect run_command("seats catalog bad") == CommandResult {

@@ -181,7 +181,8 @@ pub data Story {
 pub fn random_stories(seed: u64) -> List<Story> {
   var rng = random.new(seed)
   fixed = play(World.fixed(), edit rng)
-  world = World.random(edit rng)
+  var world = World.random(edit rng)
+  world.draw_downgrades(random.stream(seed, 3))
   [fixed, play(world, edit rng)]
 }
 

@@ -40,6 +40,12 @@ pub fn catalog_text(world: World) -> Text {
     }
   }
 
+  for product, terms in world.downgrades {
+    depth: Text = if terms.depth is some(count) { count.with_noun("version") } else { "any" }
+    ending = if terms.while_maintained { " while maintained" } else { "" }
+    text += "downgrade {quoted(product)} {depth}{ending}\n"
+  }
+
   text
 }
 

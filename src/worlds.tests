@@ -2,14 +2,19 @@
 // position in `releases`.
 import random
 import ./batches { Ratio }
-import ./catalog { Catalog, Reinstatement, VersionName }
+import ./catalog { Catalog, Downgrade, Reinstatement, VersionName }
 import ./days { Day, Period }
 
 pub data Launch { name: VersionName, day: Day }
 pub data Route { from: Int, to: Int, ratio: Ratio, first: Day? = none, last: Day? = none }
 
 // Each product's releases are listed from the lowest.
-pub data World { releases: List<Launch>, routes: List<Route>, terms: Map<Text, Reinstatement> }
+pub data World {
+  releases: List<Launch>,
+  routes: List<Route>,
+  terms: Map<Text, Reinstatement>,
+  downgrades: Map<Text, Downgrade> = Map(),
+}
 
 pub fn Route.is_open(self, on: Day) -> Bool { (@first else on) <= on <= (@last else on) }
 
@@ -41,6 +46,7 @@ pub fn World.catalog(self) -> Catalog {
     if terms is not :not_offered { vendors.offer_reinstatement(product, terms) }
   }
 
+  for product, terms in @downgrades { vendors.allow_downgrade(product, terms) }
   vendors
 }
 
@@ -68,6 +74,7 @@ pub fn World.fixed() -> World {
       Route { from: 5, to: 3, ratio: Ratio { takes: 1, gives: 2 } },
     ],
     terms: Map.of_pairs([("Draw", Reinstatement.within(6)), ("Suite", :not_offered)]),
+    downgrades: Map.of_pairs([("Draw", Downgrade { depth: 1 })]),
   }
 }
 
@@ -107,5 +114,16 @@ fn World.draw_route(self, edit rng: random.Rng) -> Route {
     if rng.below(3) == 0 { route.first = rng.below(30) }
     if rng.below(2) == 0 { route.last = (route.first else 10) + rng.below(30) }
     if route.from < to or @product(route.from) != @product(to) { return route }
+  }
+}
+
+// Gives most products downgrade rights, of every form.
+pub fn World.draw_downgrades(edit self, take rng: random.Rng) {
+  for product in @terms.keys() {
+    if rng.below(4) == 0 { continue }
+    @downgrades[product] = Downgrade {
+      depth: if rng.below(3) == 0 { none } else { rng.between(1, 2) },
+      while_maintained: rng.below(3) == 0,
+    }
   }
 }
