@@ -351,6 +351,54 @@ test "later records are noted whatever the filter, and a tie goes to the last" w
   })
 }
 
+const draw_catalog = """
+  release Draw 1 2010-03-01
+  release Draw 2 2012-06-01
+  release Draw 3 2015-09-15
+  release Draw 4 2019-04-02
+  release Draw 5 2024-10-01
+  path Draw 1 to Draw 2
+
+  """
+
+test "a proof lists the versions that are gained only by downgrade" with scenarios {
+  history = """
+    2016-01-10 PO-1 purchase 5 Draw 3 for Acme
+    2024-01-01 MA-1 maintain 5 of PO-1 until 2024-12-31
+    """
+  with_history(history, () => {
+    write_file(
+      "catalog",
+      draw_catalog.replace("release Draw 3", "release Draw 2.5 2016-03-01 backport\nrelease Draw 3")
+        + "downgrade Draw 1 version",
+    )
+    expect run_command("proof catalog history --on 2025-06-01") == printed("""
+      Proof of seats on 2025-06-01
+
+      MA-1: Acme holds 5 seats of Draw 5
+        May run Draw 3, licensed by PO-1
+        May run Draw 5, released on 2024-10-01 under MA-1
+        May downgrade to Draw 2, Draw 4
+        2016-01-10  PO-1  purchase 5 seats of Draw 3 for Acme
+        2024-01-01  MA-1  maintain 5 of PO-1 until 2024-12-31
+      """)
+  })
+}
+
+test "downgrade rights open no path" with scenarios {
+  history = """
+    2016-01-10 PO-1 purchase 5 Draw 3 for Acme
+    2025-01-10 UP-1 upgrade 5 of PO-1 to 5 Draw 5
+    """
+  with_history(history, () => {
+    write_file("catalog", draw_catalog + "path Draw 1 to Draw 5\ndowngrade Draw any")
+    expect run_command("seats catalog history --on 2025-06-01") == CommandResult {
+      exit_code: 1,
+      stderr: "history:2: UP-1 is refused: no path was open from PO-1 to Draw 5\n",
+    }
+  })
+}
+
 // Changes one byte of the example, or cuts it off there.
 fn damaged(original: [u8], position: u16, new_byte: u8?) -> Text {
   var input = copy original

@@ -31,6 +31,22 @@ pub fn Seat.versions(self, world: World, on: Day) -> List<Int> {
     .filter(version => @may_run(world, version, on))
 }
 
+// Returns the versions that a seat may run only by downgrade.
+pub fn Seat.downgrades(self, world: World, on: Day) -> List<Int> {
+  terms = world.downgrades.get(world.product(@license)) else return []
+  if terms.while_maintained and not @covered.has(on) { return [] }
+  var gained = Set<Int>()
+  for own in @versions(world, on) {
+    below = List
+      .filled_by(own, version => version)
+      .filter(version => world.product(version) == world.product(own))
+      .filter(version => not world.is_backport(version))
+    gained.extend(if terms.depth is some(count) { below.last_items(count) } else { below[..] })
+  }
+
+  gained.keys().filter(version => not @may_run(world, version, on)).sorted()
+}
+
 pub fn Seat.highest(self, world: World, on: Day) -> Int {
   @versions(world, on).max() else panic("a seat may run its license")
 }

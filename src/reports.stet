@@ -2,6 +2,7 @@
 import unicode
 import ./batches { BatchId }
 import ./days { Day }
+import ./downgrades
 import ./evidence
 import ./holdings
 import ./lapses { Lapse, Option }
@@ -78,6 +79,9 @@ fn proof_of(ledger: Ledger, id: BatchId) -> Text {
 
     text += "  May run {ledger.vendors.name(grant.version)}, {reason} {ledger.record(grant.by).id}\n"
   }
+
+  older = downgrades.of(ledger, id).map(version => "{ledger.vendors.name(version)}")
+  if not older.is_empty() { text += "  May downgrade to {older.join(", ")}\n" }
 
   rows: List<List<Text>> = found.lineage.map(step => {
     made = ledger.entitlement(step)
