@@ -1,13 +1,17 @@
 // Reads a history from text. README.md describes the lines.
 import ./days { Day }
-import ./holders
+import ./holders { Spellings }
 import ./lines { Words }
 import ./records {
   Action, BatchName, Conversion, ConversionKind, Purchase, Record, Source, Sources,
 }
 
 // `line_numbers` says where each of the records was written.
-pub data History { records: List<Record> = [], line_numbers: List<Int> = [] }
+pub data History {
+  records: List<Record> = [],
+  line_numbers: List<Int> = [],
+  spellings: Spellings = Spellings.new(),
+}
 
 pub fn parse(text: Str) -> History {
   // No two of its holders look alike.
@@ -21,17 +25,23 @@ pub fn parse(text: Str) -> History {
     }
   }
 
-  var history = History {}, spellings = holders.Spellings.new()
+  claim if succeeds {
+    every record in result.records {
+      if record.action.holder() is some(holder) { result.spellings.is_first(holder) }
+    }
+  }
+
+  var history = History {}
   lines.for_each(text, (line_number, edit words) => {
     invariant every record in history.records {
-      if record.action.holder() is some(holder) { spellings.is_first(holder) }
+      if record.action.holder() is some(holder) { history.spellings.is_first(holder) }
     }
 
     day = words.day()
     id = words.name("the record's id")
     action = read_action(edit words)
     words.end()
-    if action.holder() is some(holder) { spellings.add(holder, line_number) }
+    if action.holder() is some(holder) { history.spellings.add(holder, line_number) }
     history.records.push(Record { day, id, action })
     history.line_numbers.push(line_number)
   })

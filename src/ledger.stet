@@ -193,7 +193,7 @@ fn Ledger.purchase(edit self, record: Record, purchase: Purchase) {
   @entries[record.id] = Entry { record, first_batch: @batches.all.size - 1, parts: 1 }
 }
 
-fn Ledger.released_version(self, name: VersionName, day: Day) -> Version {
+pub fn Ledger.released_version(self, name: VersionName, day: Day) -> Version {
   version = @vendors.find(name) else fail Refusal.unknown_version(name)
   if @vendors.release(version).day > day { fail Refusal.not_released(name) }
   version
