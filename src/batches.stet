@@ -46,7 +46,7 @@ pub type Batches<T> {
       and every source, _ in batch.taken { 0 <= source < id }
   }
 
-spec fn seats_from(picks: Picks, id: Int) -> Int {
+pub spec fn seats_from(picks: Picks, id: Int) -> Int {
   if picks.get(id) is some(seats) { seats } else { 0 }
 }
 
@@ -188,7 +188,7 @@ pub fn Batches.convert(edit self, base: Picks, ratio: Ratio, seats: Seats, take 
   @live.push(seats)
 }
 
-fn use_up(edit live: List<Int>, picks: Picks) {
+pub fn use_up(edit live: List<Int>, picks: Picks) {
   proved require are_live(picks, live)
 
   claim live.size == (old live).size and live.sum() == (old live).sum() - picks.values().sum()
