@@ -1,0 +1,72 @@
+import ./catalog_file
+import ./history_file
+import ./installs_file
+import ./samples { catalog_text, day }
+
+fn audited(terms: Str, history_text: Str, installs_text: Str) -> Audit {
+  history = history_file.parse(history_text)
+  vendors = catalog_file.parse("{catalog_text}\n{terms}")
+  owned = ledger.replay(vendors, history.records, day("2020-01-01"))
+  of(owned, installs_file.parse(installs_text, owned, history.spellings))
+}
+
+fn picked(take pairs: List<(BatchId, Seats)>) -> Picks { Map.of_pairs(pairs) }
+
+test "a caller gets the sections and the spare seats as values" {
+  found = audited(
+    "downgrade Draw 1 version",
+    """
+      2017-01-01 A purchase 5 Draw 3 for Acme
+      2017-01-01 B purchase 2 Draw 2 for Acme
+      2017-01-01 C purchase 9 Draw 4 for Beta
+      """,
+    "4 Draw 2 for Acme\n1 Draw 4 for Acme",
+  )
+  expect found == Audit {
+    sections: [
+      Section {
+        install: Install { holder: "Acme", version: Version { product: 0, rank: 3 } },
+        installed: 1,
+        covered_by: Map(),
+        by_downgrade: Set(),
+        short: 1,
+      },
+      Section {
+        install: Install { holder: "Acme", version: Version { product: 0, rank: 1 } },
+        installed: 4,
+        covered_by: picked([(0, 2), (1, 2)]),
+        by_downgrade: Set.of([0]),
+        short: 0,
+      },
+    ],
+    spare: picked([(0, 3), (2, 9)]),
+  }
+}
+
+test "seats that were sold or upgraded cover nothing where they were" {
+  found = audited(
+    "",
+    """
+      2013-01-01 A purchase 5 Draw 1 for Acme
+      2013-02-01 T transfer 2 of A to Beta
+      2013-03-01 U upgrade 3 of A to 3 Draw 2
+      """,
+    "1 Draw 1 for Acme",
+  )
+  expect found.sections.map(section => section.short) == [1]
+  expect found.spare.keys() == [2, 1]
+}
+
+test "as many seats and installs as can be counted are paired" {
+  found = audited(
+    "downgrade Draw any",
+    """
+      2017-01-01 A purchase 9223372036854775806 Draw 4 for Acme
+      2017-01-01 B purchase 1 Draw 1 for Acme
+      """,
+    "9223372036854775805 Draw 3 for Acme\n2 Draw 1 for Acme",
+  )
+  expect found.sections.map(section => copy section.covered_by)
+    == [picked([(0, Int.max_value() - 2)]), picked([(0, 1), (1, 1)])]
+  expect found.spare.is_empty()
+}
