@@ -1,0 +1,30 @@
+import random
+import ./holdings { Holding }
+import ./model_notes
+import ./samples { replayed }
+
+test "a pool of pools cites each purchase once, from the oldest" {
+  owned = replayed("""
+    2013-01-01 A purchase 2 Draw 1 for Acme
+    2013-01-01 B purchase 2 Draw 1 for Acme
+    2013-01-01 C purchase 1 Draw 2 for Acme
+    2013-02-01 U upgrade 2 of B and 2 of A to 4 Draw 2
+    2013-03-01 M maintain 1 of U until 2013-12-31
+    2015-01-01 V upgrade 1 of C and 1 of M and 1 of U to 3 Draw 3
+    """)
+  expect of(owned, [5, 4, 1])
+    == Map.of_pairs<Int, List<Text>>([(5, ["A", "B", "C"]), (4, ["A", "B"]), (1, ["B"])])
+}
+
+test "any batches cite what a row of seats would for each" (seed: u64) {
+  var rng = random.stream(seed, 1)
+  for story in model_notes.stories(seed) {
+    owned = story.ledger
+    all = List.filled_by(owned.batches.all.size, id => id)
+    ids = rng.sample(all, rng.between(0, all.size))
+    expect of(owned, ids) == Map.of(ids, id => {
+      row = Holding { holder: "", highest: owned.highest_version(id), batches: [id] }
+      (id, row.purchases(owned))
+    })
+  }
+}
