@@ -2,20 +2,25 @@
 import cli
 import io
 import time
+import ./audits
 import ./catalog_file
 import ./history_file
+import ./holders { Spellings }
+import ./installs { Installs }
+import ./installs_file
 import ./ledger { Ledger }
 import ./lines { BadFile, LineProblem }
 import ./reports { Filter }
 
 // Says which software versions a company may run, and which purchases prove it.
 type Command =
-  | seats(Query)    // count seats by highest permitted version
-  | proof(Query)    // list the documents that prove each batch of seats
-  | options(Query)  // list the ways to cover lapsed seats again
+  | seats(Query)                      // count seats by highest permitted version
+  | proof(Query)                      // list the documents that prove each batch of seats
+  | options(Query)                    // list the ways to cover lapsed seats again
+  | audit(Query, installs: cli.File)  // find a seat for each installed copy
 
 data Query {
-  catalog: cli.File,  // the vendors' releases, paths and reinstatement terms
+  catalog: cli.File,  // the vendors' releases, paths, reinstatement terms and downgrade rights
   history: cli.File,  // purchases, upgrades, transfers and maintenance
   on: time.Date?,     // the day to report on (default: today, in UTC)
   holder: Text?,      // show only this holder's seats
@@ -32,6 +37,8 @@ Query is cli.Cli {
   product as "--product NAME"
 }
 
+data Answer { text: Text, is_short: Bool = false }
+
 type Failure = bad_input(Text) | cannot_start(Text)
 
 fn read(file: cli.File) -> Text {
@@ -44,7 +51,7 @@ fn bad_input(file: cli.File, problems: [LineProblem]) -> Failure {
   )
 }
 
-fn load(query: Query) -> Ledger {
+fn load(query: Query) -> (Ledger, Spellings) {
   vendors = catalog_file.parse(read(query.catalog)) catch BadFile(e) {
     fail bad_input(query.catalog, e.problems)
   }
@@ -54,7 +61,7 @@ fn load(query: Query) -> Ledger {
   }
 
   day = (query.on else time.date(Clock.now())).day_number()
-  ledger.replay(vendors, history.records, day) catch e {
+  owned = ledger.replay(vendors, history.records, day) catch e {
     problems = e.refused.map(refused => LineProblem {
       line_number: history.line_numbers[refused.index],
       message: "{history.records[refused.index].id} is refused: {refused.reason}",
@@ -62,32 +69,54 @@ fn load(query: Query) -> Ledger {
 
     fail bad_input(query.history, problems)
   }
+
+  (owned, take history.spellings)
 }
 
-fn answer(query: Query, report: fn(Ledger, Filter) -> Text) -> Text {
-  owned = load(query)
+fn filter_for(query: Query, owned: Ledger, installed: Installs) -> Filter {
   filter = Filter { holder: query.holder, product: query.product }
 
   // A misspelled name mustn't pass for an answer, such as that nothing has lapsed.
   if filter != (Filter {})
-      and not owned.batches.all.any(batch => filter.matches(owned, batch.details)) {
+      and not owned.batches.all.any(batch => filter.matches(owned, batch.details))
+      and not installed.counts.any((install, _) => filter.matches_install(owned, install)) {
     fail Failure.cannot_start("no record up to that day matches --holder and --product as given")
   }
 
-  report(owned, filter)
+  filter
 }
 
-fn run(command: Command) -> Text {
+fn answer(query: Query, report: fn(Ledger, Filter) -> Text) -> Answer {
+  (owned, _) = load(query)
+  Answer { text: report(owned, filter_for(query, owned, Installs.new())) }
+}
+
+fn audit(query: Query, file: cli.File) -> Answer {
+  (owned, spellings) = load(query)
+  installed = installs_file.parse(read(file), owned, spellings) catch BadFile(e) {
+    fail bad_input(file, e.problems)
+  }
+
+  filter = filter_for(query, owned, installed)
+  found = audits.of(owned, installed)
+  Answer {
+    text: reports.audit(owned, found, filter),
+    is_short: reports.shows_shortage(owned, found, filter),
+  }
+}
+
+fn run(command: Command) -> Answer {
   match command {
     :seats(query) => answer(query, reports.seats)
     :proof(query) => answer(query, reports.proofs)
     :options(query) => answer(query, reports.options)
+    :audit(query, file) => audit(query, file)
   }
 }
 
 fn main() -> u8 {
   command = cli.read<Command>("rights") catch e { return cli.report(e) }
-  text = run(command) catch failure {
+  Answer { text, is_short } = run(command) catch failure {
     match failure {
       :bad_input(problems) => {
         io.print_error(problems)
@@ -101,5 +130,5 @@ fn main() -> u8 {
   }
 
   io.with_stdout(add => add(text)) catch e { return io.report(3, "rights: output was lost: {e}") }
-  0
+  if is_short { 4 } else { 0 }
 }

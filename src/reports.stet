@@ -1,20 +1,32 @@
 // Writes a ledger's answers as text for people.
 import unicode
+import ./audits { Audit, Section }
 import ./batches { BatchId }
+import ./catalog { Version }
 import ./days { Day }
 import ./downgrades
 import ./evidence
 import ./holdings
+import ./installs { Install }
 import ./lapses { Lapse, Option }
 import ./ledger { Entitlement, Ledger }
 import ./losses { Loss }
+import ./purchases
 
 // Narrows a report. The whole history is still replayed.
 pub data Filter { holder: Text? = none, product: Text? = none }
 
 pub fn Filter.matches(self, ledger: Ledger, entitlement: Entitlement) -> Bool {
-  product = ledger.vendors.name(entitlement.rights.license).product
-  (@holder is none or @holder == entitlement.holder) and (@product is none or @product == product)
+  @keeps(ledger, entitlement.holder, entitlement.rights.license)
+}
+
+pub fn Filter.matches_install(self, ledger: Ledger, install: Install) -> Bool {
+  @keeps(ledger, install.holder, install.version)
+}
+
+fn Filter.keeps(self, ledger: Ledger, holder: Text, version: Version) -> Bool {
+  product = ledger.vendors.name(version).product
+  (@holder is none or @holder == holder) and (@product is none or @product == product)
 }
 
 pub fn seats(ledger: Ledger, filter: Filter) -> Text {
@@ -27,6 +39,17 @@ pub fn proofs(ledger: Ledger, filter: Filter) -> Text {
 
 pub fn options(ledger: Ledger, filter: Filter) -> Text {
   describe_lapses(ledger, filter) + notes(ledger, filter)
+}
+
+pub fn audit(ledger: Ledger, found: Audit, filter: Filter) -> Text {
+  describe_audit(ledger, found, filter) + notes(ledger, filter)
+}
+
+// Whether any section that the filter shows is short.
+pub fn shows_shortage(ledger: Ledger, found: Audit, filter: Filter) -> Bool {
+  found.sections.any(
+    section => section.short > 0 and filter.matches_install(ledger, section.install)
+  )
 }
 
 fn describe_seats(ledger: Ledger, filter: Filter) -> Text {
@@ -164,6 +187,41 @@ fn describe_option(ledger: Ledger, lapse: Lapse, option: Option) -> Text {
 
 fn by_day(deadline: Day) -> Text {
   if deadline == days.all_time.last { "" } else { " by {days.text(deadline)}" }
+}
+
+fn describe_audit(ledger: Ledger, found: Audit, filter: Filter) -> Text {
+  sections = found.sections.filter(section => filter.matches_install(ledger, section.install))
+  totals = tally(sections.sum(section => section.installed), sections.sum(section => section.short))
+  var text = "Audit on {days.text(ledger.day)}: {totals}\n"
+
+  bought = purchases.of(ledger, sections.flat_map(section => section.covered_by.keys()))
+  for section in sections { text += "\n{describe_section(ledger, section, bought)}" }
+
+  spare = found.spare.filter((id, _) => filter.matches(ledger, ledger.entitlement(id)))
+  if not spare.is_empty() { text += "\nSpare seats\n" }
+  for id, count in spare {
+    entitlement = ledger.entitlement(id)
+    highest = ledger.vendors.name(ledger.highest_version(id))
+    text += "  {entitlement.holder}, {highest}: {count.with_commas()} of {entitlement.name}\n"
+  }
+
+  text
+}
+
+fn describe_section(ledger: Ledger, section: Section, bought: Map<BatchId, List<Text>>) -> Text {
+  version = ledger.vendors.name(section.install.version)
+  var text = "{section.install.holder}, {version}: {tally(section.installed, section.short)}\n"
+  for id, count in section.covered_by {
+    how = if section.by_downgrade.has(id) { " by downgrade" } else { "" }
+    taken = "{count.with_commas()} of {ledger.entitlement(id).name}{how}"
+    text += "  {taken}, from {bought[id].join(", ")}\n"
+  }
+
+  text
+}
+
+fn tally(installed: Int, short: Int) -> Text {
+  "{installed.with_commas()} installed, {short.with_commas()} short"
 }
 
 // Returns the notes that end every report, after a blank line, or "" if there are none.
