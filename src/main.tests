@@ -4,6 +4,7 @@ import tasks
 import server/scenarios { CommandResult, run_command, start_command, write_file }
 import ./days { Day }
 import ./model { Story, random_stories }
+import ./model_audit
 import ./model_files
 import ./model_notes
 import ./records { Record }
@@ -597,6 +598,15 @@ test "damaged input doesn't crash or hang the program" (position: u16, new_byte:
   })
 }
 
+test "a damaged file of installs doesn't crash or hang an audit" (position: u16, new_byte: u8?) {
+  vendors = catalog_file.parse(catalog_bytes.utf8_lossy() + "downgrade Draw any")
+  history = history_file.parse(history_bytes.utf8_lossy())
+  owned = ledger.replay(vendors, history.records, 20_240)
+  text = damaged(installs_bytes, position, new_byte)
+  installed = installs_file.parse(text, owned, history.spellings) catch _ { return }
+  expect reports.audit(owned, audits.of(owned, installed), Filter {}).starts_with("Audit on ")
+}
+
 // Returns the records' positions in a random order, except that those of one day keep theirs.
 fn jumbled(edit rng: random.Rng, records: [Record]) -> List<Int> {
   var order = List<Int>()
@@ -684,6 +694,35 @@ test "every report ends with the model's notes, under any filter" (seed: u64) wi
           else panic("a report has a title")
         expect rows[body_end + 1..] == model_ending(story, day, filter)
       }
+    }
+  })
+}
+
+test "an audit is the model's, on any day and under any filter" (seed: u64) with scenarios {
+  scenarios.run(main, autostart: false, () => {
+    var rng = random.stream(seed, 1)
+    for story in model_notes.stories(seed) {
+      day = story.ledger.day + rng.between(-5, 10)
+      installed = model_audit.draw_installs(edit rng, story, day)
+      write_file("catalog", model_files.catalog_text(story.world))
+      write_file("history", model_files.history_text(story.accepted()))
+      write_file("installs", model_files.installs_text(story.world, installed))
+      var command = "audit catalog history installs --on {days.text(day)}", filter = Filter {}
+      if rng.choice(installed) is some(one) {
+        if rng.below(3) == 0 { filter.holder = one.holder }
+        if rng.below(3) == 0 { filter.product = story.world.product(one.version) }
+      }
+
+      if filter.holder is some(holder) { command += " --holder \"{holder}\"" }
+      if filter.product is some(product) { command += " --product \"{product}\"" }
+      answer = run_command(command)
+      expect answer.stderr == ""
+      rows = answer.stdout.lines().map(line => "{line}")
+      ending = model_ending(story, day, filter)
+      expect rows.last_items(ending.size) == ending
+      body = rows[..rows.size - ending.size]
+      is_short = model_audit.expect_audit(body, story, installed, day, filter)
+      expect answer.exit_code == if is_short { 4 } else { 0 }
     }
   })
 }

@@ -4,6 +4,7 @@ import ./catalog_file
 import ./days
 import ./history_file
 import ./model { random_stories }
+import ./model_audit { Installed }
 import ./records { Action, Record, Source }
 import ./worlds { World }
 
@@ -78,6 +79,13 @@ fn action_text(action: Action) -> Text {
 pub fn history_text(records: [Record]) -> Text {
   records
     .map(record => "{days.text(record.day)} {record.id} {action_text(record.action)}")
+    .join("\n")
+}
+
+// Gives each copy a line of its own.
+pub fn installs_text(world: World, installed: [Installed]) -> Text {
+  installed
+    .map(one => "1 {version_text(world.releases[one.version].name)} for {quoted(one.holder)}")
     .join("\n")
 }
 
