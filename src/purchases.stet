@@ -11,11 +11,18 @@ pub fn of(ledger: Ledger, ids: [BatchId]) -> Map<BatchId, List<Text>> {
     roots.push(if batch.taken.size == 1 { roots[batch.taken.key_at(0)] } else { id })
   }
 
+  // Answers are kept just for the roots that were asked for, and those that several others need.
+  var kept = Set.of(ids.map(id => roots[id])), needed = copy kept
+  for id, batch in reverse ledger.batches.all {
+    if not needed.has(id) { continue }
+    for root in Set.of(batch.taken.map((source, _) => roots[source])) {
+      if needed.has(root) { kept.add(root) } else { needed.add(root) }
+    }
+  }
+
   // The oldest go first, so that the later ones can stop at their answers.
   var known = Map<BatchId, List<BatchId>>()
-  for root in Set.of(ids.map(id => roots[id])).keys().sorted() {
-    known[root] = behind(ledger, root, roots, known)
-  }
+  for root in kept.keys().sorted() { known[root] = behind(ledger, root, roots, known) }
 
   Map.of(ids, id => (id, known[roots[id]].map(bought => ledger.entitlement(bought).name.record)))
 }

@@ -42,3 +42,7 @@ fi
 
 expect_exit 0 "$PROGRAM" --help
 expect_text out usage
+
+expect_exit 4 "$PROGRAM" audit "$example/catalog.txt" "$example/history.txt" \
+  "$example/installs.txt" --on 2025-06-01
+expect_text out 'Acme, Draw 5: 32 installed, 2 short'
