@@ -61,12 +61,28 @@ pub fn of(ledger: Ledger, installed: Installs) -> Audit {
     section(ledger, installed.counts.key_at(at), needs[at].count, pairing.covered_by[at])
   })
 
-  Audit {
-    sections: sections.sorted_by(section => {
-      version = section.install.version
-      (section.install.holder, ledger.vendors.name(version).product, -version.rank)
-    }),
-    spare: in_order(ledger, pairing.spare),
+  spec unordered = sections
+  ordered = sections.sorted_by(section => {
+    version = section.install.version
+    (section.install.holder, ledger.vendors.name(version).product, -version.rank)
+  })
+
+  proof same_sums(ordered, unordered, pairing.covered_by)
+  prove every id, live in ledger.batches.live { 0 <= pairing.spare[id] <= live }
+  prove every other: List<Picks> {
+    if is_possible(other, ledger, installed) { pairings.is_pairing(other, pools, needs) }
+  }
+
+  Audit { sections: ordered, spare: in_order(ledger, pairing.spare) }
+}
+
+proof fn same_sums(ordered: [Section], sections: [Section], covered_by: [Picks]) {
+  require is_permutation(ordered, sections) and sections.size == covered_by.size
+  require every at, section in sections { identical(section.covered_by, covered_by[at]) }
+
+  claim ordered.sum(section => section.covered_by.values().sum()) == covered(covered_by)
+  claim every id: BatchId {
+    ordered.sum(section => seats_from(section.covered_by, id)) == used(covered_by, id)
   }
 }
 
@@ -117,7 +133,14 @@ fn in_order(ledger: Ledger, spare: [Int]) -> Picks {
   claim every id, _ in result { 0 <= id < spare.size }
 
   var picks = Picks()
-  for id in holdings.list(ledger).flat_map(holding => copy holding.batches) {
+  order = holdings.list(ledger).flat_map(holding => copy holding.batches)
+  prove every id, live in ledger.batches.live { live == 0 or order.has(id) }
+  for done, id in order {
+    invariant every listed, seats in picks { spare.get(listed) == seats }
+    invariant every listed in order[..done] {
+      spare.get(listed) is not some(seats) or seats <= 0 or picks.has(listed)
+    }
+
     if spare[id] > 0 { picks[id] = spare[id] }
   }
 
