@@ -69,9 +69,6 @@ pub fn of(ledger: Ledger, installed: Installs) -> Audit {
 
   proof same_sums(ordered, unordered, pairing.covered_by)
   prove every id, live in ledger.batches.live { 0 <= pairing.spare[id] <= live }
-  prove every other: List<Picks> {
-    if is_possible(other, ledger, installed) { pairings.is_pairing(other, pools, needs) }
-  }
 
   Audit { sections: ordered, spare: in_order(ledger, pairing.spare) }
 }

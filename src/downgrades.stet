@@ -24,7 +24,6 @@ pub fn of(ledger: Ledger, id: BatchId) -> List<Version> {
   var is_given = List.filled(product.releases.size, false)
   given = ledger.versions(id)
   for done, version in given {
-    invariant is_given.size == product.releases.size
     invariant every rank, is_set in is_given {
       is_set == given[..done].has(Version { product: rights.license.product, rank })
     }

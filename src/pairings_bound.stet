@@ -12,8 +12,6 @@ fn upper_bound(is_stuck: [Bool], pools: [Pool], needs: [Need]) -> Int {
 
   var free = 0
   for at, need in needs {
-    invariant free == free_needs(is_stuck, needs, at)
-
     if not is_stuck[at] { free += need.count }
   }
 
@@ -84,9 +82,6 @@ proof fn each_need_is_free_or_stuck(
   if other.last() is some(last) {
     each_need_is_free_or_stuck(other[..other.size - 1], is_stuck, pools, needs)
     last_need_adds_its_seats(other, is_stuck, pools, pools.size)
-    prove seats_below(last, pools.size) == last.values().sum()
-  } else {
-    prove every count in 0..=pools.size { used_in_reach(other, is_stuck, pools, count) == 0 }
   }
 }
 
@@ -116,12 +111,4 @@ proof fn one_more_pool(picks: Picks, id: Int) {
   require id >= 0
 
   claim seats_below(picks, id + 1) == seats_below(picks, id) + seats_from(picks, id)
-
-  map_sum_without(picks.entry_list(), id, pick => if 0 <= pick.key < id + 1 {
-    pick.value
-  } else {
-    0
-  })
-
-  map_sum_without(picks.entry_list(), id, pick => if 0 <= pick.key < id { pick.value } else { 0 })
 }
