@@ -93,7 +93,7 @@ fn pool(ledger: Ledger, id: BatchId, installed: Installs) -> Pool {
   seats = ledger.batches.live[id]
   if seats == 0 { return Pool { seats, highest: 0, choices: [] } }
 
-  // Where it makes no other difference, a seat goes to a version that needs no downgrade.
+  // The search tries choices in order, so those that need a downgrade come last.
   versions = (downgrades.of(ledger, id) + ledger.versions(id)).reversed()
   holder = ledger.entitlement(id).holder
   choices = versions.filter_map(version => installed.counts.position(Install { holder, version }))
