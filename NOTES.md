@@ -1,10 +1,14 @@
 # Notes
 
 ## Open questions
-- **May a seat downgrade from a backport?** Assumed so, since it's a version that the seat was given.
-  So with `downgrade Draw 1 version`, a license for the backport Draw 2.5 may also run Draw 2.
-- **Does the limit on installs apply to the whole file?** Assumed so, as the limit on seats does to
-  the whole history, and not to each holder and version by itself.
+- **What does `with maintenance` keep if the base seats aren't all paid until the same day?** Assumed
+  only the days that were paid for on every one of them. The latest day of any would let one paid
+  seat give a whole pool the versions released after the rest had lapsed, against rule 4. So the
+  cover ends with the first to run out, and the batches that were paid for longer get an "ended
+  maintenance" note, by rule 9.
+- **And if only some of them are covered on the record's date?** Assumed that it's refused, since no
+  day was paid for on them all. The ticket only refuses it if none is. The covered seats can be
+  converted in a record of their own, or the others given a contract first.
 
 ## Rules that must always hold
 1. No seat is counted twice. An upgrade or a trade-in uses up its base seats, so they can't also be
@@ -25,6 +29,9 @@
     run.
 13. An audit is never short by more than it must be: no other pairing covers more installs.
 14. In an audit, each live seat is either used or spare, and each install either covered or short.
+15. Keeping maintenance changes neither the seats that a conversion uses up, nor the path that it
+    needs, nor how many seats it makes.
+16. Seats that keep maintenance gain no version that was released before their conversion's day.
 
 ## Other rules that a user would notice
 - Records are replayed by date, and those of one day in the file's order.
@@ -44,12 +51,17 @@
 - A license includes older versions only by a `downgrade` line. A contract doesn't grant the version
   that was already current when it began.
 - A downgrade's N versions are counted from each version that the seat was given, and those that it
-  may run anyway count among them.
+  may run anyway count among them. A backport is such a version too, so with
+  `downgrade Draw 1 version`, a license for the backport Draw 2.5 may also run Draw 2.
 - A path within one product has to lead to a higher version. Paths aren't chained in one record.
 - Upgrades and trade-ins use the same paths. One record's base seats need one holder and one ratio.
 - A ratio isn't reduced, so 4:2 converts only in fours.
-- Maintenance ends with the base seats of an upgrade or a trade-in. The new seats need a contract of
-  their own, and `options` doesn't list them as lapsed.
+- Without `with maintenance`, maintenance ends with the base seats of an upgrade or a trade-in. The
+  new seats need a contract of their own, and `options` doesn't list them as lapsed.
+- Maintenance that was kept is reinstated on the new product's terms. If it's lapsed on the
+  conversion's own day, the new seats were never covered, as with a contract lapsed on its first.
+- A version that comes out on the day of a conversion `with maintenance` is gained, and so isn't
+  noted as given up. The note names the highest that the new seats can't run, if there is one.
 - Contracts may overlap, and a lapse ends them all. A lapse for seats that have already lapsed is
   accepted, but one for seats that were never covered is refused.
 - A reinstatement pays for the latest gap, and grants the versions released in it. A new contract
@@ -65,8 +77,8 @@
   both.
 - The installs are only read once the catalog and the history are accepted. Their holders are
   compared with all of the history's, even those of records that are left out.
-- An install's line is refused if it would take the file's total past the limit on seats. A refused
-  line adds nothing to that total.
+- An install's line is refused if it would take the whole file's total past the limit on seats. A
+  refused line adds nothing to that total.
 - An audit lists spare seats on a line for each batch. With nothing installed, it still has its
   first line and its spare seats.
 - An audit's rules settle how many of each version are covered, and how many of each batch are used.
