@@ -40,3 +40,21 @@ pub fn Coverage.stop(edit self, end: Day) {
     .filter(period => period.first < end)
     .map(period => Period { first: period.first, last: min(period.last, end - 1) })
 }
+
+// Takes away every day that `other` doesn't cover.
+pub fn Coverage.narrow_to(edit self, other: Coverage) {
+  claim every day: Int {
+    @covers(day) == ((old self).covers(day) and other.covers(day))
+  }
+
+  var common = List<Period>()
+  for own in @periods {
+    for period in other.periods {
+      first = max(own.first, period.first)
+      last = min(own.last, period.last)
+      if first <= last { common.push(Period { first, last }) }
+    }
+  }
+
+  @periods = common
+}

@@ -23,3 +23,11 @@ test "stopping keeps only the days before it" {
   coverage.stop(1)
   expect coverage.last_day() is none
 }
+
+test "narrowing keeps only the days that both cover" {
+  var coverage = covering([(5, 30)])
+  coverage.narrow_to(covering([(1, 3), (5, 5), (12, 40)]))
+  expect coverage == covering([(5, 5), (12, 30)])
+  coverage.narrow_to(covering([(6, 11)]))
+  expect coverage.last_day() is none
+}

@@ -80,7 +80,10 @@ fn read_conversion(edit words: Words, kind: ConversionKind) -> Action {
   base = read_sources(edit words)
   words.keyword("to")
   seats = words.seats()
-  :convert(base, Conversion { kind, seats, version: words.version() })
+  version = words.version()
+  keeps_maintenance = words.eat("with")
+  if keeps_maintenance { words.keyword("maintenance") }
+  :convert(base, Conversion { kind, seats, version, keeps_maintenance })
 }
 
 fn read_until(edit words: Words) -> Day {

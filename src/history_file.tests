@@ -49,3 +49,23 @@ test "ids and products may look like each other, or like a holder" {
     """)
   expect history.records.size == 2
 }
+
+test "only an upgrade or a trade-in may end in both words of with maintenance" {
+  (action, message) = each(
+    ("upgrade 1 of A to 1 Draw 2 with", `expected "maintenance", but found the end of the line`),
+    (
+      "trade-in 1 of A to 1 Draw 2 maintenance",
+      `expected the end of the line, but found "maintenance"`,
+    ),
+    ("transfer 1 of A to Beta with maintenance", `expected the end of the line, but found "with"`),
+  )
+  expect parse("2013-01-01 U {action}") fails BadFile {
+    problems: [LineProblem { line_number: 1, message }],
+  }
+}
+
+test "a product and a version may still be named with and maintenance" {
+  expect parse("2013-01-01 U upgrade 1 of A to 1 with maintenance").records[0].action
+      is :convert(_, made)
+    and not made.keeps_maintenance
+}

@@ -4,7 +4,8 @@ part ledger_terms
 import ./batches { Batch, BatchId, Batches, Part, Picks, Ratio, Seats, are_live }
 import ./catalog { Catalog, Version, VersionName }
 import ./conversions
-import ./days { Day }
+import ./coverage { Coverage }
+import ./days { Day, Period }
 import ./maintenance
 import ./provenance { follows, inherits, is_changed_from, is_made_by, is_open_to }
 import ./records {
@@ -216,11 +217,13 @@ fn Ledger.convert(edit self, record: Record, base: Picks, conversion: Conversion
   ratio = ratios.first_where(offered => offered.convert(base_seats) == conversion.seats)
     else fail Refusal.wrong_count(base_seats, conversion.seats, ratios)
 
+  var rights = Rights.new(target)
+  if conversion.keeps_maintenance { rights.coverage = @kept_coverage(base, record.day) }
   entitlement = Entitlement {
     name: BatchName { record: record.id },
     since: record.day,
     holder,
-    rights: Rights.new(target),
+    rights,
   }
 
   @batches.convert(base, ratio, conversion.seats, entitlement) catch _ {
@@ -228,6 +231,19 @@ fn Ledger.convert(edit self, record: Record, base: Picks, conversion: Conversion
   }
 
   @entries[record.id] = Entry { record, first_batch: @batches.all.size - 1, parts: 1 }
+}
+
+// Returns the days from `day` on that were paid for on all of the base seats. A day that only some
+// had would grant the others a version released after they lapsed.
+fn Ledger.kept_coverage(self, base: Picks, day: Day) -> Coverage {
+  uncovered = base.keys().filter(id => not @entitlement(id).rights.coverage.covers(day))
+  if uncovered.size == base.size { fail Refusal.no_maintenance }
+  if uncovered.first() is some(id) { fail Refusal.partly_maintained(@entitlement(id).name) }
+
+  var kept = Coverage.new()
+  kept.add(Period { first: day, last: days.all_time.last })
+  for source, _ in base { kept.narrow_to(@entitlement(source).rights.coverage) }
+  kept
 }
 
 // Returns the ratios at which all of the base seats could be converted to the target.

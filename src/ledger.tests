@@ -143,6 +143,59 @@ test "maintenance ends with the seats that an upgrade uses up" {
   expect live(history) == ["U: 10 of 2 for Acme"]
 }
 
+const prepaid = bought + "2012-01-01 M maintain 10 of A until 2016-06-01\n"
+
+test "maintenance that's kept grants what comes out from the record's day to the last paid one" {
+  expect live(prepaid + "2014-06-01 U upgrade 10 of M to 10 Draw 3 with maintenance")
+    == ["U: 10 of 3+4 for Acme"]
+  expect live(prepaid + "2014-05-31 U upgrade 10 of M to 10 Draw 2 with maintenance")
+    == ["U: 10 of 2+3+4 for Acme"]
+  expect live(prepaid + "2016-06-01 T trade-in 9 of M to 6 Suite X with maintenance")
+    == ["M: 1 of 1+2+3+4 for Acme", "T: 6 of X for Acme"]
+}
+
+test "maintenance that was kept can be lapsed, and reinstated on the new product's terms" {
+  history = prepaid + """
+    2014-01-01 U upgrade 4 of M to 4 Draw 2 with maintenance
+    2014-01-01 T trade-in 6 of M to 4 Suite X with maintenance
+    2014-06-01 L lapse 4 of U
+    2015-01-01 R reinstate 1 of L until 2015-12-31
+
+    """
+  expect live(history) == ["T: 4 of X for Acme", "L: 3 of 2 for Acme", "R: 1 of 2+3 for Acme"]
+  expect refusals(history + "2016-07-01 S reinstate 4 of T until 2017-12-31")
+    == ["T is of a product whose vendor doesn't offer reinstatement"]
+}
+
+test "a pool keeps only the days that were paid for on all of its seats" {
+  base = each("1 of M and 9 of N", "9 of N and 1 of M")
+  history = bought + """
+    2012-01-01 M maintain 1 of A until 2016-06-01
+    2012-01-01 N maintain 9 of A until 2016-05-31
+    2013-01-01 U upgrade {base} to 10 Draw 2 with maintenance
+    """
+  expect live(history) == ["U: 10 of 2+3 for Acme"]
+}
+
+test "maintenance can't be kept unless every base seat is covered that day" {
+  expect refusals(
+    prepaid + """
+      2013-01-01 B purchase 2 Draw 1 for Acme
+      2013-02-01 L lapse 2 of M
+      2013-02-01 P upgrade 2 of B to 2 Draw 2 with maintenance
+      2013-02-01 Q upgrade 2 of L and 2 of B to 4 Draw 2 with maintenance
+      2013-02-01 R upgrade 1 of M and 2 of L to 3 Draw 2 with maintenance
+      2013-02-01 S upgrade 2 of B and 1 of M to 3 Draw 2 with maintenance
+      """
+  )
+    == [
+      "none of its base seats is covered that day, so there's no maintenance to keep",
+      "none of its base seats is covered that day, so there's no maintenance to keep",
+      "L isn't covered that day, so it can't share the other base seats' maintenance",
+      "B isn't covered that day, so it can't share the other base seats' maintenance",
+    ]
+}
+
 test "a conversion needs an open path, one holder, one ratio and whole numbers" {
   expect refusals(
     maintained + """

@@ -569,6 +569,61 @@ test "an audit exits with 4 only if what it shows is short" with scenarios {
   })
 }
 
+const suite_catalog = """
+  release Draw 3 2015-09-15
+  release Draw 4 2019-04-02
+  release Draw 5 2024-10-01
+  release Suite 2018 2018-01-15
+  release Suite 2022 2022-06-01
+  release Suite 2025 2025-02-03
+  path Draw 3 to Draw 4
+  path Draw 3 to Suite 2018 at 2:1
+  path Draw 4 to Suite 2022 at 2:1
+  reinstate Draw within 730 days
+
+  """
+
+fn with_suite(history: Str, scene: fn()) {
+  with_history(history, () => {
+    write_file("catalog", suite_catalog)
+    scene()
+  })
+}
+
+test "maintenance that ended the day before can't be kept" with scenarios {
+  history = """
+    2016-01-10 PO-1 purchase 10 Draw 3 for Acme
+    2022-01-01 MA-1 maintain 10 of PO-1 until 2023-02-28
+    2023-03-01 UP-1 upgrade 8 of MA-1 to 8 Draw 4 with maintenance
+    """
+  with_suite(history, () => {
+    expect run_command("seats catalog history --on 2025-06-01") == CommandResult {
+      exit_code: 1,
+      stderr: "history:3: UP-1 is refused: none of its base seats is covered that day,"
+        + " so there's no maintenance to keep\n",
+    }
+  })
+}
+
+test "seats are listed as lapsed once the maintenance that they kept ends" with scenarios {
+  history = """
+    2016-01-10 PO-1 purchase 10 Draw 3 for Acme
+    2022-01-01 MA-1 maintain 10 of PO-1 until 2023-03-01
+    2023-03-01 UP-1 upgrade 10 of MA-1 to 10 Draw 4 with maintenance
+    """
+  with_suite(history, () => {
+    expect run_command("options catalog history --on 2024-12-01") == printed("""
+      Lapsed maintenance on 2024-12-01
+
+      UP-1: Acme holds 10 seats of Draw 4, not covered since 2023-03-02
+        - Reinstate by 2025-03-01: pay for a gap of 640 days so far, and get Draw 5
+        - Trade in: turn 10 seats into 5 of Suite 2022 at 2:1, then start a contract
+        - Buy: 10 new seats of Draw 5, then start a contract
+        - Start a new contract: get only what's released from then on
+      """)
+  })
+}
+
 // Changes one byte of the example, or cuts it off there.
 fn damaged(original: [u8], position: u16, new_byte: u8?) -> Text {
   var input = copy original

@@ -25,7 +25,12 @@ pub fn Action.holder(self) -> Str? {
 pub data Purchase { seats: Seats, version: VersionName, holder: Text }
 
 // Upgrades and trade-ins follow the same rules. The kind is kept to name the document in a proof.
-pub data Conversion { kind: ConversionKind, seats: Seats, version: VersionName }
+pub data Conversion {
+  kind: ConversionKind,
+  seats: Seats,
+  version: VersionName,
+  keeps_maintenance: Bool = false,
+}
 
 pub table ConversionKind | word: Str {
   upgrade                | "upgrade"
@@ -86,6 +91,8 @@ pub type Refusal =
   | no_path(BatchName, VersionName)
   | mixed_ratios
   | wrong_count(base: Int, seats: Seats, offered: List<Ratio>)
+  | no_maintenance
+  | partly_maintained(uncovered: BatchName)
 
 // `taken_by` has the latest few records that took seats from the same one.
 pub data Shortage { wanted: Source, left: Int, taken_by: List<Text> }
@@ -109,6 +116,10 @@ Refusal is Shown {
         ratios = offered.map(ratio => "{ratio}").join(" or ")
         "{base.with_noun("seat")} can't become exactly {seats.with_commas()} at {ratios}"
       }
+      :no_maintenance =>
+        "none of its base seats is covered that day, so there's no maintenance to keep"
+      :partly_maintained(uncovered) =>
+        "{uncovered} isn't covered that day, so it can't share the other base seats' maintenance"
     }
   }
 }

@@ -5,7 +5,7 @@ import ./days { Day }
 
 pub data Rights { license: Version, coverage: Coverage }
 
-// The rights of a seat that has just been bought, or received in a conversion.
+// The rights of a seat that has just been bought, or converted without its maintenance.
 pub fn Rights.new(license: Version) -> Rights { Rights { license, coverage: Coverage.new() } }
 
 // Returns the ranks of the versions that may be run on a day, from the lowest to the highest.
