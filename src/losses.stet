@@ -37,12 +37,18 @@ fn given_up(base: Rights, made: Entitlement, vendors: Catalog) -> List<Lost> {
   claim every what: Lost { result.has(what) == is_given_up(what, base, made, vendors) }
 
   var lost = List<Lost>()
-  if base.coverage.last_day() is some(last) and last > made.since { lost.push(:maintenance(last)) }
+  kept = made.rights.coverage
+  if base.coverage.last_day() is some(last) and last > made.since and not kept.covers(last) {
+    lost.push(:maintenance(last))
+  }
 
   got = made.rights.license
-  if got.product == base.license.product
-      and base.ranks(vendors.releases(got), made.since).last() is some(rank)
-      and rank > got.rank {
+  if got.product != base.license.product { return lost }
+
+  // Maintenance that's kept grants again a version that came out that very day.
+  releases = vendors.releases(got)
+  had = base.ranks(releases, made.since)
+  if had.last_where(rank => not kept.covers(releases[rank].day)) is some(rank) and rank > got.rank {
     lost.push(:higher_version(Version { product: got.product, rank }))
   }
 
@@ -63,14 +69,25 @@ spec fn is_given_up(what: Lost, base: Rights, made: Entitlement, vendors: Catalo
   match what {
     :maintenance(until) => until > made.since
       and (any period in periods { period.last == until })
-      and every period in periods { period.last <= until }
+      and (every period in periods { period.last <= until })
+      and every period in made.rights.coverage.periods { not period.first <= until <= period.last }
     :higher_version(had) => had.product == got.product
       and had.rank > got.rank
-      and could_run(base, had, made.since, vendors)
+      and is_left_behind(had, base, made, vendors)
       and every other: Version {
-        if could_run(base, other, made.since, vendors) { other.rank <= had.rank }
+        if is_left_behind(other, base, made, vendors) { other.rank <= had.rank }
       }
   }
+}
+
+spec fn is_left_behind(
+  version: Version,
+  base: Rights,
+  made: Entitlement,
+  vendors: Catalog,
+) -> Bool {
+  could_run(base, version, made.since, vendors)
+    and not could_run(made.rights, version, made.since, vendors)
 }
 
 spec fn could_run(rights: Rights, version: Version, day: Day, vendors: Catalog) -> Bool {

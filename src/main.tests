@@ -624,6 +624,126 @@ test "seats are listed as lapsed once the maintenance that they kept ends" with 
   })
 }
 
+test "an upgrade with maintenance gains what comes out afterwards" with scenarios {
+  history = """
+    2016-01-10 PO-1 purchase 10 Draw 3 for Acme
+    2022-01-01 MA-1 maintain 10 of PO-1 until 2026-12-31
+    2023-03-01 UP-1 upgrade 8 of MA-1 to 8 Draw 4 with maintenance
+    """
+  with_suite(history, () => {
+    expect run_command("seats catalog history --on 2025-06-01") == printed("""
+      Seats on 2025-06-01
+
+      Holder  Product  Highest  Seats  Maintained  Purchases
+      Acme    Draw     5           10          10  PO-1
+      """)
+  })
+}
+
+test "an audit counts maintenance that was kept, until it's lapsed" with scenarios {
+  history = """
+    2016-01-10 PO-1 purchase 10 Draw 3 for Acme
+    2022-01-01 MA-1 maintain 10 of PO-1 until 2026-12-31
+    2023-03-01 UP-1 upgrade 10 of MA-1 to 10 Draw 4 with maintenance
+    2024-10-01 LA-1 lapse 3 of UP-1
+    """
+  with_suite(history, () => {
+    write_file("catalog", suite_catalog + "downgrade Draw any while maintained")
+    write_file("installs", "5 Draw 5 for Acme\n3 Draw 3 for Acme\n")
+    expect run_command("audit catalog history installs --on 2025-06-01") == printed_short("""
+      Audit on 2025-06-01: 8 installed, 1 short
+
+      Acme, Draw 5: 5 installed, 0 short
+        5 of UP-1, from PO-1
+
+      Acme, Draw 3: 3 installed, 1 short
+        2 of UP-1 by downgrade, from PO-1
+
+      Spare seats
+        Acme, Draw 4: 3 of LA-1
+      """)
+  })
+}
+
+test "maintenance that was kept can be kept again, transferred or ended" with scenarios {
+  history = """
+    2016-01-10 PO-1 purchase 10 Draw 3 for Acme
+    2022-01-01 MA-1 maintain 10 of PO-1 until 2026-12-31
+    2023-03-01 UP-1 upgrade 8 of MA-1 to 8 Draw 4 with maintenance
+    2023-09-01 TI-1 trade-in 4 of UP-1 to 2 Suite 2022 with maintenance
+    2023-09-01 TI-2 trade-in 2 of UP-1 to 1 Suite 2022
+    2024-01-15 TR-1 transfer 2 of UP-1 to Beta
+    """
+  with_suite(history, () => {
+    expect run_command("seats catalog history --on 2025-06-01") == printed("""
+      Seats on 2025-06-01
+
+      Holder  Product  Highest  Seats  Maintained  Purchases
+      Acme    Draw     5            2           2  PO-1
+      Acme    Suite    2025         2           2  PO-1
+      Acme    Suite    2022         1           0  PO-1
+      Beta    Draw     5            2           2  PO-1
+
+      Note: TI-2 ended maintenance on 2 seats of UP-1, paid until 2026-12-31
+      """)
+  })
+}
+
+test "a higher version is still given up when maintenance is kept" with scenarios {
+  history = """
+    2016-01-10 PO-1 purchase 10 Draw 3 for Acme
+    2022-01-01 MA-1 maintain 10 of PO-1 until 2026-12-31
+    2025-01-15 UP-1 upgrade 8 of MA-1 to 8 Draw 4 with maintenance
+    """
+  with_suite(history, () => {
+    expect run_command("seats catalog history --on 2025-06-01") == printed("""
+      Seats on 2025-06-01
+
+      Holder  Product  Highest  Seats  Maintained  Purchases
+      Acme    Draw     5            2           2  PO-1
+      Acme    Draw     4            8           8  PO-1
+
+      Note: UP-1 gave up Draw 5 on 8 seats of MA-1, for Draw 4
+      """)
+  })
+}
+
+test "a version that's kept isn't noted as given up, though a lower one may be" with scenarios {
+  history = prepaid + """
+    2015-09-15 UP-1 upgrade 4 of MA-1 to 4 Draw 2 with maintenance
+    2019-04-02 UP-2 upgrade 4 of MA-1 to 4 Draw 2 with maintenance
+    """
+  with_history(history, () => {
+    expect run_command("seats catalog history --on 2025-06-01") == printed("""
+      Seats on 2025-06-01
+
+      Holder  Product  Highest  Seats  Maintained  Purchases
+      Acme    Draw     4            8           8  PO-1
+
+      Note: UP-2 gave up Draw 3 on 4 seats of MA-1, for Draw 2
+      """)
+  })
+}
+
+test "paid days that a pool can't keep are noted" with scenarios {
+  history = """
+    2016-01-10 PO-1 purchase 10 Draw 3 for Acme
+    2022-01-01 MA-1 maintain 1 of PO-1 until 2026-12-31
+    2022-01-01 MA-2 maintain 9 of PO-1 until 2023-12-31
+    2023-03-01 UP-1 upgrade 1 of MA-1 and 9 of MA-2 to 10 Draw 4 with maintenance
+    """
+  with_suite(history, () => {
+    expect run_command("seats catalog history --on 2025-06-01") == printed("""
+      Seats on 2025-06-01
+
+      Holder  Product  Highest  Seats  Maintained  Purchases
+      Acme    Draw     4           10           0  PO-1
+
+      Note: UP-1 ended maintenance on 1 seat of MA-1, paid until 2026-12-31
+      """)
+  })
+}
+
 // Changes one byte of the example, or cuts it off there.
 fn damaged(original: [u8], position: u16, new_byte: u8?) -> Text {
   var input = copy original
