@@ -45,20 +45,27 @@ pub spec fn gives(ledger: Ledger, id: BatchId, version: Version) -> Bool {
   }
 }
 
-// Goes back through the batch's splits for as long as the seats already had the right.
+// Goes back for as long as the seats already had the right. A license stops at a conversion, but
+// maintenance that one kept was paid for on each of its sources, so the first will do.
 fn grantor(ledger: Ledger, id: BatchId, version: Version) -> BatchId {
   claim if ledger.may_run(id, version) { gives(ledger, result, version) }
   claim ledger.batches.comes_from(id, result)
 
   released = ledger.vendors.release(version).day
+  is_licensed = version == ledger.entitlement(id).rights.license
   var earliest = id
-  while ledger.batches.all[earliest].origin is :split {
+  while ledger.batches.all[earliest].origin is not :purchase {
     invariant if ledger.may_run(id, version) { ledger.may_run(earliest, version) }
     invariant ledger.batches.comes_from(id, earliest)
 
     source = ledger.batches.all[earliest].taken.key_at(0)
-    rights = ledger.entitlement(source).rights
-    if version != rights.license and not rights.coverage.covers(released) { break }
+    had_right = if is_licensed {
+      ledger.batches.all[earliest].origin is :split
+    } else {
+      ledger.entitlement(source).rights.coverage.covers(released)
+    }
+
+    if not had_right { break }
     earliest = source
   }
 

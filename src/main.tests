@@ -744,6 +744,55 @@ test "paid days that a pool can't keep are noted" with scenarios {
   })
 }
 
+test "a proof credits a version to the contract that was kept" with scenarios {
+  history = """
+    2016-01-10 PO-1 purchase 10 Draw 3 for Acme
+    2022-01-01 MA-1 maintain 10 of PO-1 until 2026-12-31
+    2023-03-01 UP-1 upgrade 8 of MA-1 to 8 Draw 4 with maintenance
+    """
+  with_suite(history, () => {
+    expect run_command("proof catalog history --on 2025-06-01") == printed("""
+      Proof of seats on 2025-06-01
+
+      MA-1: Acme holds 2 seats of Draw 5
+        May run Draw 3, licensed by PO-1
+        May run Draw 5, released on 2024-10-01 under MA-1
+        2016-01-10  PO-1  purchase 10 seats of Draw 3 for Acme
+        2022-01-01  MA-1  maintain 10 of PO-1 until 2026-12-31
+
+      UP-1: Acme holds 8 seats of Draw 5
+        May run Draw 4, licensed by UP-1
+        May run Draw 5, released on 2024-10-01 under MA-1
+        2016-01-10  PO-1  purchase 10 seats of Draw 3 for Acme
+        2022-01-01  MA-1  maintain 10 of PO-1 until 2026-12-31
+        2023-03-01  UP-1  upgrade 8 of MA-1 (as Draw 3) to 8 seats of Draw 4 at 1:1, with maintenance until 2026-12-31
+      """)
+  })
+}
+
+test "a pooled trade-in keeps maintenance for another product" with scenarios {
+  history = """
+    2016-01-10 PO-1 purchase 10 Draw 3 for Acme
+    2017-05-02 PO-2 purchase 4 Draw 3 for Acme
+    2022-01-01 MA-1 maintain 10 of PO-1 and 4 of PO-2 until 2026-12-31
+    2023-03-01 TI-1 trade-in 14 of MA-1 to 7 Suite 2018 with maintenance
+    """
+  with_suite(history, () => {
+    expect run_command("proof catalog history --on 2025-06-01") == printed("""
+      Proof of seats on 2025-06-01
+
+      TI-1: Acme holds 7 seats of Suite 2025
+        May run Suite 2018, licensed by TI-1
+        May run Suite 2025, released on 2025-02-03 under MA-1
+        2016-01-10  PO-1         purchase 10 seats of Draw 3 for Acme
+        2017-05-02  PO-2         purchase 4 seats of Draw 3 for Acme
+        2022-01-01  MA-1 part 1  maintain 10 of PO-1 until 2026-12-31
+        2022-01-01  MA-1 part 2  maintain 4 of PO-2 until 2026-12-31
+        2023-03-01  TI-1         trade-in 10 of MA-1 part 1 (as Draw 3) and 4 of MA-1 part 2 (as Draw 3) to 7 seats of Suite 2018 at 2:1, with maintenance until 2026-12-31
+      """)
+  })
+}
+
 // Changes one byte of the example, or cuts it off there.
 fn damaged(original: [u8], position: u16, new_byte: u8?) -> Text {
   var input = copy original

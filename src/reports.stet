@@ -130,7 +130,9 @@ fn describe_step(ledger: Ledger, id: BatchId) -> Text {
     :purchase(purchase) => "purchase {made} for {purchase.holder}"
     :convert(_, conversion) => {
       :conversion(ratio) = batch.origin else panic("a conversion's batch has its ratio")
-      "{conversion.kind.word} {sources} to {made} at {ratio}"
+      text = "{conversion.kind.word} {sources} to {made} at {ratio}"
+      until = batch.details.rights.coverage.last_day() else return text
+      "{text}, with maintenance until {days.text(until)}"
     }
     :change(_, :transfer(holder)) => "transfer {sources} to {holder}"
     :change(_, :maintenance(:contract(until))) => "maintain {sources} until {days.text(until)}"
