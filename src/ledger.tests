@@ -1,5 +1,6 @@
 import ./catalog_file
 import ./history_file
+import ./model_notes
 import ./samples { replayed }
 
 const bought = "2010-02-01 A purchase 10 Draw 1 for Acme\n"
@@ -233,4 +234,34 @@ test "a conversion is refused if there would be too many seats, and keeps its ba
   var ledger = replay(vendors, history.records[..1], samples.day("2020-01-01"))
   expect ledger.apply(history.records[1]) fails :too_many_seats
   expect ledger.batches.live == [10]
+}
+
+// Applies a conversion with or without its maintenance, and returns why it's refused, if it is.
+fn refusal(edit ledger: Ledger, take record: Record, keeps_maintenance: Bool) -> Refusal? {
+  if edit record.action is :convert(_, made) { made.keeps_maintenance = keeps_maintenance }
+  ledger.apply(record) catch reason { return reason }
+  none
+}
+
+test "keeping maintenance changes nothing else about a conversion" (seed: u64) {
+  story = model_notes.stories(seed)[each(0, 1)]
+  var ledger = Ledger.new(story.world.catalog(), story.ledger.day)
+  for record in story.records {
+    if record.action is :convert(_, _) {
+      var plain = copy ledger, keeping = copy ledger
+      plain_refusal = refusal(edit plain, record, keeps_maintenance: false)
+      match refusal(edit keeping, record, keeps_maintenance: true) {
+        some(:no_maintenance | :partly_maintained(_)) => expect plain_refusal is none
+        some(reason) => expect plain_refusal == reason
+        none => {
+          expect keeping.batches.live == plain.batches.live
+          var made = copy keeping.batches.all[ledger.batches.all.size]
+          made.details.rights.coverage = Coverage.new()
+          expect plain.batches.all.last() == made
+        }
+      }
+    }
+
+    ledger.apply(record) catch _ {}
+  }
 }

@@ -110,7 +110,14 @@ fn converted(world: World, base: [Seat], record: Record, conversion: Conversion)
 
   if not is_allowed or base.any(seat => seat.holder != base[0].holder) { return none }
   purchases = Set.of(base.flat_map(seat => seat.purchases.keys()))
-  Seat { record: record.id, holder: base[0].holder, license, purchases }
+  var made = Seat { record: record.id, holder: base[0].holder, license, purchases }
+  if conversion.keeps_maintenance {
+    if base.any(seat => not seat.covered.has(record.day)) { return none }
+    last = try base.filter_map(seat => seat.covered.keys().max()).min()
+    for day in record.day..=last { made.covered.add(day) }
+  }
+
+  made
 }
 
 fn changed(world: World, take seat: Seat, change: Change, today: Day) -> Seat? {
@@ -170,7 +177,12 @@ fn draw_action(world: World, edit rng: random.Rng, seats: [Seat], today: Day) ->
     9 => :change(sources, :maintenance(:lapse))
     else => {
       route = world.routes[rng.below(world.routes.size)]
-      eligible = seats.filter(seat => seat.may_run(world, route.from, today))
+      var eligible = seats.filter(seat => seat.may_run(world, route.from, today))
+
+      // Half of the conversions that could keep maintenance try to, and a few that can't.
+      covered = eligible.filter(seat => seat.covered.has(today))
+      keeps_maintenance = rng.below(if covered.is_empty() { 20 } else { 2 }) == 0
+      if keeps_maintenance and not covered.is_empty() and rng.below(4) > 0 { eligible = covered }
       var base = if rng.below(4) == 0 { sources } else { draw_sources(edit rng, eligible) }
       if rng.below(2) == 0 {
         // Fills the last block, which a ratio such as 4:2 would seldom get by chance.
@@ -179,7 +191,8 @@ fn draw_action(world: World, edit rng: random.Rng, seats: [Seat], today: Day) ->
 
       count = max(base.sum(source => source.seats) * route.ratio.gives / route.ratio.takes, 1)
       version = world.releases[route.to].name
-      :convert(base, Conversion { kind: ConversionKind.all[rng.below(2)], seats: count, version })
+      kind = ConversionKind.all[rng.below(2)]
+      :convert(base, Conversion { kind, seats: count, version, keeps_maintenance })
     }
   }
 }
@@ -286,6 +299,7 @@ test "the random histories get every kind of record accepted" {
   }
 
   expect actions.count(action => action is :convert(base, _) and base.size > 1) >= 10
+  expect actions.count(action => action is :convert(_, made) and made.keeps_maintenance) >= 10
   expect actions.count(action => action is :change(_, :maintenance(:reinstate(_)))) >= 10
   expect actions.count(action => action is :change(_, :maintenance(:lapse))) >= 10
   expect actions.count(action => action is :change(_, :transfer(_))) >= 10

@@ -65,7 +65,8 @@ fn action_text(action: Action) -> Text {
       "purchase {bought.seats} {version_text(bought.version)} for {quoted(bought.holder)}"
     :convert(base, made) => {
       verb = if made.kind is :upgrade { "upgrade" } else { "trade-in" }
-      "{verb} {sources_text(base)} to {made.seats} {version_text(made.version)}"
+      ending = if made.keeps_maintenance { " with maintenance" } else { "" }
+      "{verb} {sources_text(base)} to {made.seats} {version_text(made.version)}{ending}"
     }
     :change(sources, :transfer(holder)) => "transfer {sources_text(sources)} to {quoted(holder)}"
     :change(sources, :maintenance(:contract(until))) =>
