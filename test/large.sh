@@ -54,3 +54,23 @@ echo 'path P0 v2010 to P0 v2011' >> catalog
 test "$(grep -c '^Note: U' out)" = 80000
 test "$(tail -n 1 out)" = \
   'Note: left out 1,200 records dated after 2025-12-31; the latest is T1200, dated 2205-01-01'
+
+# 40,000 contracts are pooled, and their maintenance is then kept through 100,000 trade-ins.
+awk 'BEGIN {
+  print "2010-07-01 A purchase 40000 P0 v2010 for H0"
+  for (step = 1; step <= 40000; step++) print "2010-07-01 M" step, "maintain 1 of A until 2024-12-31"
+  printf "2011-01-01 T0 trade-in 1 of M1"
+  for (step = 2; step <= 40000; step++) printf " and 1 of M%d", step
+  print " to 40000 P1 v2010 with maintenance"
+  for (step = 1; step <= 100000; step++) {
+    print "2011-01-01 T" step, "trade-in 40000 of T" step - 1, "to 40000 P" (step + 1) % 2,
+      "v2010 with maintenance"
+  }
+}' > history
+printf 'path P0 v2010 to P1 v2010\npath P1 v2010 to P0 v2010\n' >> catalog
+
+"$PROGRAM" proof catalog history --on 2025-12-31 > out
+grep -q '^T100000: H0 holds 40,000 seats of P1 v2024$' out
+test "$(grep -c '^  May run .* under M[0-9]*$' out)" = 14
+test "$(grep -c ', with maintenance until 2024-12-31$' out)" = 100001
+test "$(grep -c '^Note: ' out)" = 0
