@@ -7,7 +7,9 @@ import ./conversions
 import ./coverage { Coverage }
 import ./days { Day, Period }
 import ./maintenance
-import ./provenance { follows, inherits, is_changed_from, is_made_by, is_open_to }
+import ./provenance {
+  begins_on, follows, inherits, is_changed_from, is_made_by, is_open_to, keeps_shared_days,
+}
 import ./records {
   BatchName, Change, Conversion, LeftOut, Purchase, Record, Refusal, Shortage, Source, Sources,
 }
@@ -48,6 +50,14 @@ pub type Ledger {
       @batches.all.get(source) is some(base)
         and @entries.get(batch.details.name.record) is some(entry)
         and inherits(batch.details, base.details, entry.record, @vendors)
+    }
+  }
+
+  // A conversion that keeps maintenance loses no day that was paid for on all of its base seats.
+  claim every batch in @batches.all {
+    kept = batch.details.rights.coverage
+    if batch.origin is :conversion(_) and kept.periods.size > 0 {
+      keeps_shared_days(kept, batch.details.since, batch.taken, @batches.all)
     }
   }
 
@@ -236,6 +246,21 @@ fn Ledger.convert(edit self, record: Record, base: Picks, conversion: Conversion
 // Returns the days from `day` on that were paid for on all of the base seats. A day that only some
 // had would grant the others a version released after they lapsed.
 fn Ledger.kept_coverage(self, base: Picks, day: Day) -> Coverage {
+  proved require are_live(base, @batches.live) and base.size > 0
+
+  claim succeeds == every id, _ in base { @batches.all[id].details.rights.coverage.covers(day) }
+  claim if succeeds {
+    begins_on(result, day) and keeps_shared_days(result, day, base, @batches.all)
+  }
+
+  claim if succeeds {
+    every id, _ in base {
+      every other: Int {
+        if result.covers(other) { @batches.all[id].details.rights.coverage.covers(other) }
+      }
+    }
+  }
+
   uncovered = base.keys().filter(id => not @entitlement(id).rights.coverage.covers(day))
   if uncovered.size == base.size { fail Refusal.no_maintenance }
   if uncovered.first() is some(id) { fail Refusal.partly_maintained(@entitlement(id).name) }

@@ -47,8 +47,9 @@ fn given_up(base: Rights, made: Entitlement, vendors: Catalog) -> List<Lost> {
 
   // Maintenance that's kept grants again a version that came out that very day.
   releases = vendors.releases(got)
-  had = base.ranks(releases, made.since)
-  if had.last_where(rank => not kept.covers(releases[rank].day)) is some(rank) and rank > got.rank {
+  left_behind = base.ranks(releases, made.since)
+    .last_where(rank => not made.rights.grants(releases[rank], made.since))
+  if left_behind is some(rank) and rank > got.rank {
     lost.push(:higher_version(Version { product: got.product, rank }))
   }
 

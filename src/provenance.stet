@@ -1,7 +1,8 @@
 // What a batch has to be, given the record that made it. The ledger claims this of every batch.
-import ./batches { Batch, Ratio }
+import ./batches { Batch, Picks, Ratio }
 import ./catalog { Catalog, Version, VersionName }
 import ./conversions { may_convert }
+import ./coverage { Coverage }
 import ./days { Day }
 import ./ledger { Entitlement }
 import ./maintenance
@@ -16,18 +17,40 @@ pub spec fn is_made_by(batch: Batch<Entitlement>, record: Record, vendors: Catal
       and batch.seats == purchase.seats
       and made.holder == purchase.holder
       and is_new_license(made.rights, purchase.version, record.day, vendors)
+      and made.rights.coverage.periods.size == 0
     :convert(_, conversion) => batch.origin is :conversion(_)
       and batch.seats == conversion.seats
       and is_new_license(made.rights, conversion.version, record.day, vendors)
+      and if conversion.keeps_maintenance {
+        begins_on(made.rights.coverage, record.day)
+      } else {
+        made.rights.coverage.periods.size == 0
+      }
     :change(_, _) => batch.origin is :split
   }
 }
 
-// A new license is for a version that has come out, and has no maintenance.
+// A new license is for a version that has come out.
 pub spec fn is_new_license(rights: Rights, name: VersionName, day: Day, vendors: Catalog) -> Bool {
-  vendors.is_named(rights.license, name)
-    and vendors.release_day(rights.license) <= day
-    and rights.coverage.periods.size == 0
+  vendors.is_named(rights.license, name) and vendors.release_day(rights.license) <= day
+}
+
+pub spec fn begins_on(coverage: Coverage, day: Day) -> Bool {
+  coverage.covers(day) and every earlier: Int { earlier >= day or not coverage.covers(earlier) }
+}
+
+// Whether `kept` has every day from `first` on that all of the base seats were covered on.
+pub spec fn keeps_shared_days(
+  kept: Coverage,
+  first: Day,
+  base: Picks,
+  all: [Batch<Entitlement>],
+) -> Bool {
+  every day: Int {
+    day < first or kept.covers(day) or any source, _ in base {
+      all.get(source) is some(batch) and not batch.details.rights.coverage.covers(day)
+    }
+  }
 }
 
 pub spec fn follows(batch: Batch<Entitlement>, base: Rights, vendors: Catalog) -> Bool {
@@ -59,7 +82,9 @@ pub spec fn inherits(
 ) -> Bool {
   match record.action {
     :purchase(_) => false
-    :convert(_, _) => made.holder == base.holder
+    :convert(_, _) => made.holder == base.holder and every day: Int {
+      if made.rights.coverage.covers(day) { base.rights.coverage.covers(day) }
+    }
     :change(_, change) => is_changed_from(made, base, change, record.day, vendors)
   }
 }

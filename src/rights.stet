@@ -8,6 +8,11 @@ pub data Rights { license: Version, coverage: Coverage }
 // The rights of a seat that has just been bought, or converted without its maintenance.
 pub fn Rights.new(license: Version) -> Rights { Rights { license, coverage: Coverage.new() } }
 
+// Whether maintenance has granted a release of the licensed product by a day.
+pub fn Rights.grants(self, release: Release, on: Day) -> Bool {
+  release.day <= on and @coverage.covers(release.day)
+}
+
 // Returns the ranks of the versions that may be run on a day, from the lowest to the highest.
 // `releases` are those of the licensed product.
 pub fn Rights.ranks(self, releases: [Release], on: Day) -> List<Int> {
@@ -21,8 +26,7 @@ pub fn Rights.ranks(self, releases: [Release], on: Day) -> List<Int> {
 
   var ranks = List<Int>()
   for rank, release in releases {
-    is_granted = release.day <= on and @coverage.covers(release.day)
-    if rank == @license.rank or is_granted { ranks.push(rank) }
+    if rank == @license.rank or @grants(release, on) { ranks.push(rank) }
   }
 
   ranks
