@@ -199,19 +199,9 @@ pub proof fn cover_begins_with_the_license(ledger: Ledger, id: BatchId, day: Int
   batch = ledger.batches.all[id]
   if batch.origin is :split {
     source = batch.taken.key_at(0)
-    are_in_order(ledger, source, id)
     cover_begins_with_the_license(ledger, source, day)
     if ledger.batches.all[source].details.rights.coverage.periods.first() is some(period) {
       cover_begins_with_the_license(ledger, source, period.last)
     }
   }
-}
-
-proof fn are_in_order(ledger: Ledger, earlier: BatchId, later: BatchId) {
-  require 0 <= earlier <= later < ledger.batches.all.size
-
-  claim ledger.batches.all[earlier].details.since <= ledger.batches.all[later].details.since
-  decreases later
-
-  if earlier < later { are_in_order(ledger, earlier, later - 1) }
 }
