@@ -188,6 +188,23 @@ test "a missing file or a wrong option exits with 2" with scenarios {
   })
 }
 
+test "every report refuses an option that's given twice, even with the same value" with scenarios {
+  report = each("seats", "proof", "options", "audit")
+  (option, first, other) = each(
+    ("--holder", "Acme", `"Acme Labs"`),
+    ("--product", "Draw", `"Studio Suite"`),
+    ("--on", "2025-06-01", "2025-06-02"),
+  )
+  second = each(first, other)
+  with_example(() => {
+    write_file("installs", installs_bytes)
+    files = if report == "audit" { "catalog history installs" } else { "catalog history" }
+    answer = run_command("{report} {option}={first} {files} {option} {second}")
+    expect answer.exit_code == 2 and answer.stdout == ""
+    expect answer.stderr.contains("{option} was given twice")
+  })
+}
+
 test "a reader that goes away ends the tool with 141" with scenarios {
   with_example(() => {
     process = start_command("seats catalog history")
