@@ -115,7 +115,7 @@ fn run(command: Command) -> Answer {
 }
 
 fn main() -> u8 {
-  command = cli.read<Command>("rights") catch e { return cli.report(e) }
+  command = cli.read<Command>("rights", reject_repeats: true) catch e { return cli.report(e) }
   Answer { text, is_short } = run(command) catch failure {
     match failure {
       :bad_input(problems) => {
