@@ -1,14 +1,7 @@
 # Notes
 
 ## Open questions
-- **What does `with maintenance` keep if the base seats aren't all paid until the same day?** Assumed
-  only the days that were paid for on every one of them. The latest day of any would let one paid
-  seat give a whole pool the versions released after the rest had lapsed, against rule 4. So the
-  cover ends with the first to run out, and the batches that were paid for longer get an "ended
-  maintenance" note, by rule 9.
-- **And if only some of them are covered on the record's date?** Assumed that it's refused, since no
-  day was paid for on them all. The ticket only refuses it if none is. The covered seats can be
-  converted in a record of their own, or the others given a contract first.
+None.
 
 ## Rules that must always hold
 1. No seat is counted twice. An upgrade or a trade-in uses up its base seats, so they can't also be
