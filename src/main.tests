@@ -810,6 +810,56 @@ test "a pooled trade-in keeps maintenance for another product" with scenarios {
   })
 }
 
+const shared_contract = """
+  2016-01-10 PO-1 purchase 10 Draw 3 for Acme
+  2016-01-10 PO-2 purchase 10 Draw 3 for Labs
+  2022-01-01 MA-1 maintain 10 of PO-1 and 10 of PO-2 until 2024-12-31
+
+  """
+
+test "a sale of some of the seats that two holders share has to name a part" with scenarios {
+  with_suite(shared_contract + "2023-03-01 TR-1 transfer 4 of MA-1 to Buyer", () => {
+    expect run_command("seats catalog history --on 2025-06-01") == CommandResult {
+      exit_code: 1,
+      stderr: "history:4: TR-1 is refused: it takes only some of the seats left in MA-1, which have"
+        + " more than one holder or product, so name a part\n",
+    }
+  })
+}
+
+test "a lapse of some of a contract for two products has to name a part" with scenarios {
+  history = """
+    2016-01-10 PO-1 purchase 10 Draw 3 for Acme
+    2018-02-01 PO-2 purchase 5 Suite 2018 for Acme
+    2022-01-01 MA-1 maintain 10 of PO-1 and 5 of PO-2 until 2026-12-31
+    2023-03-01 LA-1 lapse 10 of MA-1
+    """
+  with_suite(history, () => {
+    answer = run_command("options catalog history --on 2025-06-01")
+    expect answer.exit_code == 1 and answer.stdout == ""
+    expect answer.stderr.starts_with("history:4: LA-1 ") and answer.stderr.contains("name a part")
+  })
+}
+
+test "no part is needed to take all that remain, or some of one holder's" with scenarios {
+  history = shared_contract + """
+    2025-01-01 MA-2 maintain 20 of MA-1 until 2025-12-31
+    2025-02-01 TR-1 transfer 10 of MA-2 part 1 and 4 of MA-2 to Buyer
+    2025-03-01 LA-1 lapse 1 of MA-2
+    2025-04-01 TR-2 transfer 11 of TR-1 to Rival
+    """
+  with_suite(history, () => {
+    expect run_command("seats catalog history --on 2025-06-01") == printed("""
+      Seats on 2025-06-01
+
+      Holder  Product  Highest  Seats  Maintained  Purchases
+      Buyer   Draw     5            3           3  PO-2
+      Labs    Draw     5            6           5  PO-2
+      Rival   Draw     5           11          11  PO-1, PO-2
+      """)
+  })
+}
+
 // Changes one byte of the example, or cuts it off there.
 fn damaged(original: [u8], position: u16, new_byte: u8?) -> Text {
   var input = copy original
