@@ -1,7 +1,7 @@
 // Replays a history, one record at a time, into batches of seats.
 part ledger_terms
 
-import ./batches { Batch, BatchId, Batches, Part, Picks, Ratio, Seats, are_live }
+import ./batches { Batch, BatchId, Batches, Part, Picks, Ratio, Seats, are_live, seats_from }
 import ./catalog { Catalog, Version, VersionName }
 import ./conversions
 import ./coverage { Coverage }
@@ -132,12 +132,15 @@ pub fn Ledger.apply(edit self, record: Record) fails Refusal {
     succeeds == ((old self).may_be_next(record) and (old self).may_buy(purchase, record.day))
   }
 
-  // It takes the seats that it names, and leaves all the others where they were.
+  // It takes the seats that it names, with no guess at whose or which product's they are, and
+  // leaves all the others where they were.
   claim if succeeds {
     match record.action {
       :purchase(purchase) => @batches.live == (old @batches).live + [purchase.seats]
       :convert(sources, _) | :change(sources, _) => any picks: Picks {
-        (old self).are_named(picks, sources) and @batches.has_given_up(old @batches, picks)
+        (old self).are_named(picks, sources)
+          and (old self).guesses_nothing(picks, sources)
+          and @batches.has_given_up(old @batches, picks)
       }
     }
   }
@@ -383,6 +386,7 @@ fn Ledger.changed(self, source: BatchId, change: Change, day: Day) -> Entitlemen
 fn Ledger.pick(self, sources: Sources) -> Picks {
   claim if succeeds { are_live(result, @batches.live) and result.size > 0 }
   claim if succeeds { @are_named(result, sources) }
+  claim if succeeds { @guesses_nothing(result, sources) }
 
   var picks = Picks()
   for done, source in sources {

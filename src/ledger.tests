@@ -57,6 +57,43 @@ test "a record's parts are taken in order, unless one is named" {
   ]
 }
 
+// Each part has two seats. Parts 1 and 2 differ only in their version.
+const shared_contract = """
+  2013-01-01 A purchase 2 Draw 1 for Acme
+  2013-01-01 B purchase 2 Draw 2 for Acme
+  2013-01-01 C purchase 2 Draw 2 for Beta
+  2013-01-01 D purchase 2 Suite X for Acme
+  2013-01-01 M maintain 2 of A and 2 of B and 2 of C and 2 of D until 2013-12-31
+
+  """
+
+test "no kind of record may take just some of several holders' or products' seats" {
+  gone = each("2 of M part 3", "2 of M part 4", "1 of M part 3 and 2 of M part 4")
+  action = each(
+    "transfer 2 of M to Gamma",
+    "maintain 2 of M until 2014-12-31",
+    "reinstate 2 of M until 2014-12-31",
+    "lapse 2 of M",
+    "upgrade 2 of M to 2 Draw 2",
+    "trade-in 3 of M to 2 Suite X",
+    "lapse 2 of M and 2 of M part 2",
+  )
+  history = shared_contract + "2013-02-01 L lapse {gone}\n2014-01-01 R {action}"
+  expect refusals(history).map(reason => reason.ends_with("so name a part")) == [true]
+}
+
+test "seats that were taken earlier on a line don't remain, but those taken later do" {
+  history = shared_contract + "2013-02-01 L lapse "
+  expect refusals(
+    history
+      + each("8 of M", "2 of M part 3 and 2 of M part 4 and 3 of M", "1 of M part 3 and 7 of M")
+  ).is_empty()
+  expect refusals(history + each("1 of M and 7 of M", "3 of M and 2 of M part 3 and 2 of M part 4"))
+      .map(reason => reason.ends_with("so name a part"))
+    == [true]
+  expect refusals(history + "9 of M") == ["it needs 9 seats of M, which has 8 left"]
+}
+
 test "every record that can't be true is reported" {
   expect refusals(
     bought + """

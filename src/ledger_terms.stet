@@ -83,6 +83,28 @@ spec fn Ledger.are_named(self, picks: Picks, sources: [Source]) -> Bool {
     and every name: BatchName { @picked(picks, name) >= asked(sources, name) }
 }
 
+// How many of a batch's seats were asked for by their part.
+spec fn Ledger.asked_by_part(self, sources: [Source], id: BatchId) -> Int {
+  sources.sum(source => {
+    if source.from.part is not none and @goes_by(id, source.from) { source.seats } else { 0 }
+  })
+}
+
+// Whether no seat that's picked without naming its part could have been another holder's, or
+// another product's: any that are left behind in the same record have the same of both.
+spec fn Ledger.guesses_nothing(self, picks: Picks, sources: [Source]) -> Bool {
+  every picked, one in @batches.all {
+    every left, other in @batches.all {
+      if one.details.name.record == other.details.name.record
+          and seats_from(picks, picked) > @asked_by_part(sources, picked)
+          and seats_from(picks, left) < @batches.live[left] {
+        one.details.holder == other.details.holder
+          and one.details.rights.license.product == other.details.rights.license.product
+      }
+    }
+  }
+}
+
 spec fn has_same_records(now: Map<Text, Entry>, before: Map<Text, Entry>) -> Bool {
   every id: Text {
     if now.get(id) is some(entry) {

@@ -65,12 +65,12 @@ pub fn after(world: World, before: [Seat], record: Record) -> List<Seat>? {
       })
     }
     :convert(sources, conversion) => {
-      base = try remove_seats(edit seats, sources)
+      base = try remove_seats(world, edit seats, sources)
       seats.grow_by(conversion.seats, try converted(world, base, record, conversion))
     }
     :change(sources, change) => {
       var parts = List<(Text, Int)>()
-      for seat in try remove_seats(edit seats, sources) {
+      for seat in try remove_seats(world, edit seats, sources) {
         parts.push_unique((seat.record, seat.part))
         part = (try parts.find((seat.record, seat.part))) + 1
         seats.push(Seat { ..try changed(world, seat, change, record.day), record: record.id, part })
@@ -81,9 +81,16 @@ pub fn after(world: World, before: [Seat], record: Record) -> List<Seat>? {
   seats
 }
 
-pub fn remove_seats(edit seats: List<Seat>, sources: [Source]) -> List<Seat>? {
+pub fn remove_seats(world: World, edit seats: List<Seat>, sources: [Source]) -> List<Seat>? {
   var removed = List<Seat>()
   for source in sources {
+    remaining = seats.filter(seat => seat.record == source.from.record)
+    is_mixed = remaining.any(seat => {
+      seat.holder != remaining[0].holder
+        or world.product(seat.license) != world.product(remaining[0].license)
+    })
+
+    if source.from.part is none and source.seats < remaining.size and is_mixed { return none }
     for _ in 0..source.seats {
       seats.sort_by(seat => seat.part)
       at = try seats.find_where(seat => {

@@ -15,7 +15,7 @@ pub fn of_conversions(story: Story, day: Day) -> List<Note> {
     if record.action is :convert(sources, _) {
       made = next.first_where(seat => seat.record == record.id) else panic("it made a seat")
       var rest = copy seats
-      taken = remove_seats(edit rest, sources) else panic("it was accepted")
+      taken = remove_seats(story.world, edit rest, sources) else panic("it was accepted")
       for (id, part), base in taken.group_by(seat => (seat.record, seat.part)) {
         name: Text = if records_with_parts.has(id) { "{id} part {part}" } else { id }
         notes += of_batch(story.world, record, made, name, base)
