@@ -25,6 +25,7 @@ None.
 15. Keeping maintenance changes neither the seats that a conversion uses up, nor the path that it
     needs, nor how many seats it makes.
 16. Seats that keep maintenance gain no version that was released before their conversion's day.
+17. The program never guesses whose seats, or which product's, a record takes.
 
 ## Other rules that a user would notice
 - Records are replayed by date, and those of one day in the file's order.
@@ -39,6 +40,7 @@ None.
 - Lines end with LF, CR LF or CR. Any other break, such as U+2028, is refused, even in a comment.
 - Seats acquired from another company need that company's purchase in the history, and then a
   transfer. Seats that were sold stay in the reports under their new holder.
+- A record that asks for more seats than remain is refused for that, and isn't told to name a part.
 - A `backport` is refused unless the catalog has a higher version that came out by its day.
 - A version can't be bought or converted to before its release date.
 - A license includes older versions only by a `downgrade` line. A contract doesn't grant the version

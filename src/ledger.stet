@@ -19,7 +19,13 @@ import ./rights { Rights }
 pub data Entitlement { name: BatchName, since: Day, holder: Text, rights: Rights }
 
 // An accepted record, whose `parts` batches begin at `first_batch`.
-type Entry { record: Record, first_batch: BatchId, parts: Int, taken_by: List<Text> = [] }
+type Entry {
+  record: Record,
+  first_batch: BatchId,
+  parts: Int,
+  taken_by: List<Text> = [],
+  is_alike: Bool = false,  // whether its live seats are known to have one holder and one product
+}
 
 // What is owned at the end of `day`.
 pub type Ledger {
@@ -62,6 +68,7 @@ pub type Ledger {
   }
 
   claim every id, entry in @entries { entry.record.id == id and entry.has_batches(@batches.all) }
+  claim every _, entry in @entries { not entry.is_alike or entry.is_left_alike(@batches, Picks()) }
 
   // The batches were made in order of date, up to the ledger's day.
   claim every id, batch in @batches.all {
@@ -151,8 +158,18 @@ pub fn Ledger.apply(edit self, record: Record) fails Refusal {
   first_batch = @batches.all.size
   match record.action {
     :purchase(purchase) => @purchase(record, purchase)
-    :convert(base, conversion) => @convert(record, @pick(base), conversion)
-    :change(sources, change) => @change(record, @pick(sources), change)
+    :convert(base, conversion) => {
+      picks = @pick(base)
+      @convert(record, picks, conversion)
+      proof still_alike(self, old self, record, picks, base)
+      @note_alike(base)
+    }
+    :change(sources, change) => {
+      picks = @pick(sources)
+      @change(record, picks, change)
+      proof still_alike(self, old self, record, picks, sources)
+      @note_alike(sources)
+    }
   }
 
   note_taker(edit @entries, record.id, @batches.all, first_batch)
@@ -204,6 +221,7 @@ fn Ledger.purchase(edit self, record: Record, purchase: Purchase) {
   }
 
   @batches.purchase(purchase.seats, entitlement) catch _ { fail Refusal.too_many_seats }
+  proof fewer_stay_alike(@batches, old @batches, Picks())
   @entries[record.id] = Entry { record, first_batch: @batches.all.size - 1, parts: 1 }
 }
 
@@ -220,6 +238,7 @@ fn Ledger.convert(edit self, record: Record, base: Picks, conversion: Conversion
   claim if fails { identical(self, old self) }
   claim if succeeds { @adds(old self, record) }
   claim if succeeds { @batches.has_given_up(old @batches, base) }
+  claim every id, was in old @entries { @entries.get(id) == was }
 
   target = @released_version(conversion.version, record.day)
   holder = @entitlement(base.key_at(0)).holder
@@ -243,6 +262,11 @@ fn Ledger.convert(edit self, record: Record, base: Picks, conversion: Conversion
     fail Refusal.too_many_seats
   }
 
+  prove every source, _ in base {
+    follows(@batches.all[@batches.all.size - 1], @batches.all[source].details.rights, @vendors)
+  }
+
+  proof fewer_stay_alike(@batches, old @batches, base)
   @entries[record.id] = Entry { record, first_batch: @batches.all.size - 1, parts: 1 }
 }
 
@@ -326,6 +350,7 @@ fn Ledger.change(edit self, record: Record, picks: Picks, change: Change) {
   claim if fails { identical(self, old self) }
   claim if succeeds { @adds(old self, record) }
   claim if succeeds { @batches.has_given_up(old @batches, picks) }
+  claim every id, was in old @entries { @entries.get(id) == was }
   claim @batches.total_live == (old @batches).total_live
 
   // Any of the batches may refuse the change, so all are worked out before one is split.
@@ -358,6 +383,7 @@ fn Ledger.change(edit self, record: Record, picks: Picks, change: Change) {
 
   first_batch = @batches.all.size
   @batches.split_each(parts)
+  proof fewer_stay_alike(@batches, old @batches, picks)
   @entries[record.id] = Entry { record, first_batch, parts: picks.size }
 }
 
@@ -386,14 +412,21 @@ fn Ledger.changed(self, source: BatchId, change: Change, day: Day) -> Entitlemen
 fn Ledger.pick(self, sources: Sources) -> Picks {
   claim if succeeds { are_live(result, @batches.live) and result.size > 0 }
   claim if succeeds { @are_named(result, sources) }
-  claim if succeeds { @guesses_nothing(result, sources) }
+  claim if succeeds {
+    @guesses_nothing(result, sources) and @leaves_alike(result, sources)
+  }
 
   var picks = Picks()
   for done, source in sources {
-    invariant @are_named(picks, sources[..done])
+    invariant are_live(picks, @batches.live) and @are_named(picks, sources[..done])
+    invariant @guesses_nothing(picks, sources[..done])
+    invariant @leaves_alike(picks, sources[..done])
 
     entry = @entries.get(source.from.record) else fail Refusal.unknown_record(source.from.record)
     (first, end) = entry.batch_range(source.from.part) else fail Refusal.unknown_part(source.from)
+    is_mixed = not entry.is_alike and @is_mixed(picks, first, end)
+    spec before = picks
+    prove is_mixed or are_all_alike(@batches, before, first, end)
     var needed: Int = source.seats
     for id in first..end {
       invariant 0 <= needed <= source.seats
@@ -405,11 +438,14 @@ fn Ledger.pick(self, sources: Sources) -> Picks {
             + if is_within(source.from, name) { source.seats - needed } else { 0 }
       }
 
+      invariant is_topped_up(picks, before, first, id, source.seats - needed)
+
       picked = picks.get(id) else 0  // A record may name the same batch twice.
       more = min(needed, @batches.live[id] - picked)
       if more > 0 {
         picks[id] = picked + more
         needed -= more
+        if needed == 0 { break }
       }
     }
 
@@ -417,14 +453,74 @@ fn Ledger.pick(self, sources: Sources) -> Picks {
       taken_by = copy entry.taken_by.last_items(takers_to_name)
       fail Refusal.too_few_seats(Shortage { wanted: source, left: source.seats - needed, taken_by })
     }
+
+    if is_mixed and @first_remaining(picks, first, end) is not none {
+      fail Refusal.part_needed(source.from.record)
+    }
+
+    proof one_more_source(self, picks, before, sources, done, first, end)
   }
 
   picks
 }
 
+// Whether the seats that remain in `first..end` have more than one holder or product.
+fn Ledger.is_mixed(self, picks: Picks, first: BatchId, end: BatchId) -> Bool {
+  claim result == not are_all_alike(@batches, picks, first, end)
+
+  earliest = @first_remaining(picks, first, end) else return false
+  one = @entitlement(earliest)
+  for id in earliest + 1..end {
+    invariant every done in first..id {
+      not remains(@batches, picks, done) or are_alike(@batches.all, earliest, done)
+    }
+
+    other = @entitlement(id)
+    is_alike =
+      one.holder == other.holder and one.rights.license.product == other.rights.license.product
+    if not is_alike and @has_remaining(picks, id) { return true }
+  }
+
+  false
+}
+
+fn Ledger.first_remaining(self, picks: Picks, first: BatchId, end: BatchId) -> BatchId? {
+  claim if result is some(id) { first <= id < end and remains(@batches, picks, id) }
+  claim every id in first..(result else end) { not remains(@batches, picks, id) }
+
+  for id in first..end {
+    if @has_remaining(picks, id) { return id }
+  }
+
+  none
+}
+
+// Whether a batch has live seats that aren't picked.
+fn Ledger.has_remaining(self, picks: Picks, id: BatchId) -> Bool {
+  @batches.live[id] > (picks.get(id) else 0)
+}
+
 fn Entry.batch_range(self, part: Int?) -> (BatchId, BatchId)? {
   number = part else return (@first_batch, @first_batch + @parts)
   if 1 <= number <= @parts { (@first_batch + number - 1, @first_batch + number) } else { none }
+}
+
+// A record that was named without a part has just alike seats left. Remembering that saves
+// comparing thousands of parts each time that one is handed out.
+fn Ledger.note_alike(edit self, sources: [Source]) {
+  proved require @leaves_alike(Picks(), sources)
+
+  claim identical(self, Ledger { ..old self, entries: @entries })
+  claim has_same_records(@entries, old @entries)
+
+  for source in sources {
+    invariant has_same_records(@entries, old @entries)
+    invariant every _, entry in @entries {
+      not entry.is_alike or entry.is_left_alike(@batches, Picks())
+    }
+
+    if source.from.part is none { @entries[source.from.record].is_alike = true }
+  }
 }
 
 // Remembers who took each record's seats, to say where they went if a later record asks for them.

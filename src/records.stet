@@ -41,7 +41,8 @@ pub table ConversionKind | word: Str {
 pub type Change = transfer(to: Text) | maintenance(Maintenance)
 
 // Names an earlier record's seats. A record that changed seats of several batches has a part for
-// each, counted from 1. Without a `part`, seats are taken from the parts in order.
+// each, counted from 1. Without a `part`, seats are taken from the parts in order, provided that
+// all that remain are taken, or that they have one holder and one product.
 pub data BatchName { record: Text, part: Int? = none }
 
 BatchName is Shown {
@@ -84,6 +85,7 @@ pub type Refusal =
   | not_released(VersionName)
   | unknown_record(Text)
   | unknown_part(BatchName)
+  | part_needed(Text)
   | too_few_seats(Shortage)
   | too_many_seats
   | bad_maintenance(BatchName, MaintenanceProblem)
@@ -106,6 +108,7 @@ Refusal is Shown {
       :not_released(name) => "{name} hadn't been released yet"
       :unknown_record(id) => "no record {id} was accepted before it"
       :unknown_part(name) => "there is no {name}"
+      :part_needed(id) => "it takes only some of the seats left in {id}, which have more than one holder or product, so name a part"
       :too_few_seats(shortage) => "{shortage}"
       :too_many_seats => "there would be too many seats to count"
       :bad_maintenance(batch, problem) => "{batch} {problem.message}"
