@@ -1,3 +1,4 @@
+import ./catalog { VersionName }
 import ./catalog_file
 import ./history_file
 import ./installs_file
@@ -69,4 +70,19 @@ test "as many seats and installs as can be counted are paired" {
   expect found.sections.map(section => copy section.covered_by)
     == [picked([(0, Int.max_value() - 2)]), picked([(0, 1), (1, 1)])]
   expect found.spare.is_empty()
+}
+
+test "installs keep their version when a forgotten release is listed first" {
+  history = history_file.parse("2013-01-01 A purchase 10 Draw 2 for Acme")
+  owned = ledger.replay(catalog_file.parse(catalog_text), history.records, day("2020-01-01"))
+  var installed = Installs.new()
+  installed.add(owned, "Acme", VersionName { product: "Draw", version: "3" }, 10)
+
+  vendors = catalog_file.parse("release Draw 0 2009-01-01\n{catalog_text}")
+  corrected = ledger.replay(vendors, history.records, owned.day)
+  found = of(corrected, installed).sections.map(section => {
+    "{vendors.name(section.install.version)}: {section.installed} installed, {section.short} short"
+  })
+
+  expect found == ["Draw 3: 10 installed, 10 short"]
 }
