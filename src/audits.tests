@@ -1,7 +1,13 @@
+import random
 import ./catalog { VersionName }
 import ./catalog_file
+import ./days
 import ./history_file
+import ./holders { Spellings }
 import ./installs_file
+import ./model { Story }
+import ./model_audit
+import ./model_files
 import ./samples { catalog_text, day }
 
 fn audited(terms: Str, history_text: Str, installs_text: Str) -> Audit {
@@ -85,4 +91,57 @@ test "installs keep their version when a forgotten release is listed first" {
   })
 
   expect found == ["Draw 3: 10 installed, 10 short"]
+}
+
+data Replay { owned: Ledger, spellings: Spellings }
+
+// Replays a story on any day, with some of the corrections that a user might make to its files.
+fn draw_replay(edit rng: random.Rng, story: Story) -> Replay {
+  var vendors = model_files.catalog_text(story.world)
+  for product in story.world.terms.keys() + ["Paint"] {
+    for version in ["0", "00"] {
+      if rng.below(2) == 0 {
+        vendors = "release \"{product}\" {version} 1969-01-01\n{vendors}"
+      }
+    }
+  }
+
+  var text = model_files.history_text(story.accepted())
+  if rng.below(8) == 0 { text = text.replace("Acme", "ACME") }
+  if rng.below(4) == 0 {
+    bought = story.world.releases[0].name
+    holder = ["No Seats", "NO  SEATS"][rng.below(2)]
+    text += "\n{days.text(5 + rng.below(60))} X purchase 1 \"{bought.product}\" {bought.version}"
+    text += " for \"{holder}\""
+  }
+
+  history = history_file.parse(text)
+  owned = ledger.replay(catalog_file.parse(vendors), history.records, rng.between(5, 45))
+  Replay { owned, spellings: history.spellings }
+}
+
+// Returns none if the installs are refused, whether as they're entered or as they're audited.
+fn outcome(text: Str, entered_for: Replay, audited_for: Replay) -> Audit? {
+  of(
+    audited_for.owned,
+    installs_file.parse(text, entered_for.owned, entered_for.spellings),
+  ) catch _ {
+    return none
+  }
+}
+
+test "installs from another replay get the same audit or refusal as if entered afresh" (seed: u64) {
+  var rng = random.stream(seed, 1)
+  for story in model.random_stories(seed) {
+    first = draw_replay(edit rng, story)
+    copies = model_audit.draw_installs(edit rng, story, first.owned.day)
+    var text = model_files.installs_text(story.world, copies)
+    if rng.below(4) == 0 { text += "\n1 Paint 0 for Gamma" }
+    if outcome(text, first, first) is none { continue }
+
+    for _ in 0..4 {
+      second = draw_replay(edit rng, story)
+      expect outcome(text, first, second) == outcome(text, second, second)
+    }
+  }
 }
