@@ -26,6 +26,8 @@ None.
     needs, nor how many seats it makes.
 16. Seats that keep maintenance gain no version that was released before their conversion's day.
 17. The program never guesses whose seats, or which product's, a record takes.
+18. Installs that are audited against another replay get the answer or the refusal that entering
+    them afresh would get.
 
 ## Other rules that a user would notice
 - Records are replayed by date, and those of one day in the file's order.

@@ -19,46 +19,66 @@ pub data Section {
 // The sections are ordered as holdings are, and batches as they are in the list of holdings.
 pub data Audit { sections: List<Section>, spare: Picks }
 
+// The installs may have been entered for another replay. They fail as they would if entered afresh.
 pub fn of(ledger: Ledger, installed: Installs) -> Audit {
-  // Each install is either covered or short.
-  claim result.sections.size == installed.counts.size
-  claim every install, count in installed.counts {
-    any section in result.sections { section.install == install and section.installed == count }
+  claim succeeds == installed.suit(ledger)
+
+  // Each install is either covered or short, under the version that was named.
+  claim if succeeds { result.sections.size == installed.counts.size }
+  claim if succeeds {
+    every named, count in installed.counts {
+      any section in result.sections {
+        section.install.holder == named.holder
+          and ledger.vendors.is_named(section.install.version, named.version)
+          and section.installed == count
+      }
+    }
   }
 
-  claim every section in result.sections {
-    section.short >= 0 and section.covered_by.values().sum() + section.short == section.installed
+  claim if succeeds {
+    every section in result.sections {
+      section.short >= 0 and section.covered_by.values().sum() + section.short == section.installed
+    }
   }
 
   // No seat covers another holder's install, or a version that it may not run.
-  claim every section in result.sections {
-    every id, _ in section.covered_by {
-      may_cover(ledger, id, section.install)
-        and section.by_downgrade.has(id) == not ledger.may_run(id, section.install.version)
+  claim if succeeds {
+    every section in result.sections {
+      every id, _ in section.covered_by {
+        may_cover(ledger, id, section.install)
+          and section.by_downgrade.has(id) == not ledger.may_run(id, section.install.version)
+      }
     }
   }
 
   // Each live seat is either used once or spare.
-  claim every id, live in ledger.batches.live {
-    result.sections.sum(section => seats_from(section.covered_by, id))
-        + seats_from(result.spare, id)
-      == live
-  }
-
-  claim every id, _ in result.spare { 0 <= id < ledger.batches.live.size }
-
-  // No other pairing covers more.
-  claim every other: List<Picks> {
-    if is_possible(other, ledger, installed) {
-      covered(other) <= result.sections.sum(section => section.covered_by.values().sum())
+  claim if succeeds {
+    every id, live in ledger.batches.live {
+      result.sections.sum(section => seats_from(section.covered_by, id))
+          + seats_from(result.spare, id)
+        == live
     }
   }
 
-  pools = List.filled_by(ledger.batches.live.size, id => pool(ledger, id, installed))
-  needs = installed.counts.map((install, count) => Need { count, rank: install.version.rank })
+  claim if succeeds {
+    every id, _ in result.spare { 0 <= id < ledger.batches.live.size }
+  }
+
+  // No other pairing covers more.
+  claim if succeeds {
+    every other: List<Picks> {
+      if is_possible(other, ledger, installed) {
+        covered(other) <= result.sections.sum(section => section.covered_by.values().sum())
+      }
+    }
+  }
+
+  counts = installed.counts_for(ledger)
+  pools = List.filled_by(ledger.batches.live.size, id => pool(ledger, id, counts))
+  needs = counts.map((install, count) => Need { count, rank: install.version.rank })
   pairing = pairings.best(pools, needs)
   sections = List.filled_by(needs.size, at => {
-    section(ledger, installed.counts.key_at(at), needs[at].count, pairing.covered_by[at])
+    section(ledger, counts.key_at(at), needs[at].count, pairing.covered_by[at])
   })
 
   spec unordered = sections
@@ -83,11 +103,10 @@ proof fn same_sums(ordered: [Section], sections: [Section], covered_by: [Picks])
   }
 }
 
-fn pool(ledger: Ledger, id: BatchId, installed: Installs) -> Pool {
+fn pool(ledger: Ledger, id: BatchId, counts: Map<Install, Seats>) -> Pool {
   claim result.seats == ledger.batches.live[id]
   claim every at: Int {
-    result.choices.has(at)
-      == (0 <= at < installed.counts.size and may_cover(ledger, id, installed.counts.key_at(at)))
+    result.choices.has(at) == (0 <= at < counts.size and may_cover(ledger, id, counts.key_at(at)))
   }
 
   seats = ledger.batches.live[id]
@@ -96,7 +115,16 @@ fn pool(ledger: Ledger, id: BatchId, installed: Installs) -> Pool {
   // The search tries choices in order, so those that need a downgrade come last.
   versions = (downgrades.of(ledger, id) + ledger.versions(id)).reversed()
   holder = ledger.entitlement(id).holder
-  choices = versions.filter_map(version => installed.counts.position(Install { holder, version }))
+  choices = versions.filter_map(version => counts.position(Install { holder, version }))
+  prove every at in 0..counts.size {
+    install = counts.key_at(at)
+    if may_cover(ledger, id, install) {
+      versions.has(install.version)
+        and counts.position(Install { holder, version: install.version }) == at
+        and choices.has(at)
+    }
+  }
+
   Pool { seats, highest: ledger.highest_version(id).rank, choices }
 }
 
@@ -157,8 +185,10 @@ pub spec fn may_cover(ledger: Ledger, id: BatchId, install: Install) -> Bool {
 pub spec fn is_possible(covered_by: [Picks], ledger: Ledger, installed: Installs) -> Bool {
   covered_by.size == installed.counts.size
     and (every at, picks in covered_by {
-      picks.values().sum() <= installed.counts.value_at(at)
-        and every id, _ in picks { may_cover(ledger, id, installed.counts.key_at(at)) }
+      picks.values().sum() <= installed.counts.value_at(at) and every id, _ in picks {
+        installed.counts.key_at(at).located(ledger) is some(install)
+          and may_cover(ledger, id, install)
+      }
     })
     and every id, live in ledger.batches.live { used(covered_by, id) <= live }
 }

@@ -1,5 +1,5 @@
 import random
-import ./catalog { VersionName }
+import ./catalog { Catalog, VersionName }
 import ./catalog_file
 import ./days
 import ./history_file
@@ -91,6 +91,25 @@ test "installs keep their version when a forgotten release is listed first" {
   })
 
   expect found == ["Draw 3: 10 installed, 10 short"]
+}
+
+test "installs are refused by a replay that would have refused them afresh" {
+  history = history_file.parse("2013-01-01 A purchase 10 Draw 2 for Acme")
+  vendors = catalog_file.parse(catalog_text)
+  owned = ledger.replay(vendors, history.records, day("2020-01-01"))
+  installed = installs_file.parse("1 Draw 4 for Beta", owned, history.spellings)
+  draw_4 = VersionName { product: "Draw", version: "4" }
+  expect of(Ledger.new(vendors, day("2016-05-31")), installed) fails :not_released(draw_4)
+  expect of(Ledger.new(Catalog.new(), owned.day), installed) fails :unknown_version(draw_4)
+
+  later = history_file.parse("{each("2019", "2021")}-01-01 B purchase 1 Draw 4 for BETA")
+  respelled = ledger.replay(vendors, history.records + later.records, owned.day)
+  expect of(respelled, installed) fails :misspelled("Beta")
+
+  // `add` compares no spellings, so neither does the audit of what it built.
+  var built = Installs.new()
+  built.add(owned, "Beta", draw_4, 1)
+  expect of(respelled, built).sections.map(section => section.short) == [1]
 }
 
 data Replay { owned: Ledger, spellings: Spellings }

@@ -16,7 +16,7 @@ pub fn parse(text: Str, ledger: Ledger, in_history: Spellings) -> Installs {
     }
   }
 
-  var installed = Installs.new(), spellings = Spellings.new()
+  var installed = Installs.new(is_from_file: true), spellings = Spellings.new()
   lines.for_each(text, (line_number, edit words) => {
     invariant every install, _ in installed.counts {
       spellings.is_first(install.holder) and every other: Text {

@@ -15,9 +15,7 @@ fn outcome(text: Str, on: Str = "2016-06-01") -> List<Text> {
     return e.problems.map(problem => "{problem.line_number}: {problem.message}")
   }
 
-  installed.counts.map((install, count) => {
-    "{count} {owned.vendors.name(install.version)} for {install.holder}"
-  })
+  installed.counts.map((install, count) => { "{count} {install.version} for {install.holder}" })
 }
 
 test "lines for one holder and version add up, and a holder needs no seats" {

@@ -177,6 +177,14 @@ pub fn Ledger.apply(edit self, record: Record) fails Refusal {
 
 pub fn Ledger.entitlement(self, id: BatchId) -> read Entitlement { @batches.all[id].details }
 
+// Returns every holder that its history names, even in the records that are left out.
+pub fn Ledger.holders(self) -> Set<Text> {
+  var named = Set<Text>()
+  for batch in @batches.all { named.add(batch.details.holder) }
+  if @left_out is some(later) { named.add_all(later.holders) }
+  named
+}
+
 // Returns the record that made a batch.
 pub fn Ledger.record(self, id: BatchId) -> read Record {
   claim @accepted(result.id) == result and is_made_by(@batches.all[id], result, @vendors)

@@ -79,7 +79,9 @@ fn filter_for(query: Query, owned: Ledger, installed: Installs) -> Filter {
   // A misspelled name mustn't pass for an answer, such as that nothing has lapsed.
   if filter != (Filter {})
       and not owned.batches.all.any(batch => filter.matches(owned, batch.details))
-      and not installed.counts.any((install, _) => filter.matches_install(owned, install)) {
+      and not installed.counts.any(
+        (named, _) => filter.matches_names(named.holder, named.version.product)
+      ) {
     fail Failure.cannot_start("no record up to that day matches --holder and --product as given")
   }
 
@@ -98,7 +100,7 @@ fn audit(query: Query, file: cli.File) -> Answer {
   }
 
   filter = filter_for(query, owned, installed)
-  found = audits.of(owned, installed)
+  found = audits.of(owned, installed) catch _ { panic("they were read for this ledger") }
   Answer {
     text: reports.audit(owned, found, filter),
     is_short: reports.shows_shortage(owned, found, filter),

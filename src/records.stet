@@ -55,7 +55,7 @@ pub data Source { seats: Seats, from: BatchName }
 pub type Sources = List<Source> where it.size > 0
 
 // The records of a history that are dated after some day.
-pub data LeftOut { count: Int, latest: Record }
+pub data LeftOut { count: Int, latest: Record, holders: Set<Text> }
 
 pub fn left_out(history: [Record], day: Day) -> LeftOut? {
   claim (result is none) == every record in history { record.day <= day }
@@ -75,7 +75,12 @@ pub fn left_out(history: [Record], day: Day) -> LeftOut? {
   last_day = try history.map(record => record.day).max()
   if last_day <= day { return none }
   latest = try history.last_where(record => record.day == last_day)
-  LeftOut { count: history.count(record => record.day > day), latest }
+  var holders = Set<Text>()
+  for record in history {
+    if record.day > day and record.action.holder() is some(holder) { holders.add(holder) }
+  }
+
+  LeftOut { count: history.count(record => record.day > day), latest, holders }
 }
 
 pub type Refusal =
@@ -95,6 +100,7 @@ pub type Refusal =
   | wrong_count(base: Int, seats: Seats, offered: List<Ratio>)
   | no_maintenance
   | partly_maintained(uncovered: BatchName)
+  | misspelled(holder: Text)
 
 // `taken_by` has the latest few records that took seats from the same one.
 pub data Shortage { wanted: Source, left: Int, taken_by: List<Text> }
@@ -123,6 +129,8 @@ Refusal is Shown {
         "none of its base seats is covered that day, so there's no maintenance to keep"
       :partly_maintained(uncovered) =>
         "{uncovered} isn't covered that day, so it can't share the other base seats' maintenance"
+      :misspelled(holder) =>
+        "\"{holder}\" differs only in case or spaces from a holder of the history"
     }
   }
 }

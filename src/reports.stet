@@ -25,7 +25,10 @@ pub fn Filter.matches_install(self, ledger: Ledger, install: Install) -> Bool {
 }
 
 fn Filter.keeps(self, ledger: Ledger, holder: Text, version: Version) -> Bool {
-  product = ledger.vendors.name(version).product
+  @matches_names(holder, ledger.vendors.name(version).product)
+}
+
+pub fn Filter.matches_names(self, holder: Text, product: Text) -> Bool {
   (@holder is none or @holder == holder) and (@product is none or @product == product)
 }
 
