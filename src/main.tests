@@ -810,6 +810,60 @@ test "a pooled trade-in keeps maintenance for another product" with scenarios {
   })
 }
 
+test "a proof credits a pool's version to each contract that paid for it" with scenarios {
+  history = """
+    2016-01-10 PO-1 purchase 100 Draw 3 for Acme
+    2022-01-01 MA-1 maintain 99 of PO-1 until 2026-12-31
+    2022-01-01 MA-2 maintain 1 of PO-1 until 2026-12-31
+    2023-03-01 UP-1 upgrade 1 of MA-2 and 99 of MA-1 to 100 Draw 4 with maintenance
+    """
+  with_suite(history, () => {
+    expect run_command("proof catalog history --on 2025-06-01") == printed("""
+      Proof of seats on 2025-06-01
+
+      UP-1: Acme holds 100 seats of Draw 5
+        May run Draw 4, licensed by UP-1
+        May run Draw 5, released on 2024-10-01 under MA-1, MA-2
+        2016-01-10  PO-1  purchase 100 seats of Draw 3 for Acme
+        2022-01-01  MA-1  maintain 99 of PO-1 until 2026-12-31
+        2022-01-01  MA-2  maintain 1 of PO-1 until 2026-12-31
+        2023-03-01  UP-1  upgrade 1 of MA-2 (as Draw 3) and 99 of MA-1 (as Draw 3) to 100 seats of Draw 4 at 1:1, with maintenance until 2026-12-31
+      """)
+  })
+}
+
+test "a pool of pools credits what first paid for each base batch, once" with scenarios {
+  history = """
+    2016-01-10 PO-1 purchase 8 Draw 3 for Acme
+    2020-01-01 SA-9 maintain 4 of PO-1 until 2023-12-31
+    2020-02-01 MA-1 maintain 4 of PO-1 until 2020-12-31
+    2021-02-01 RE-1 reinstate 4 of MA-1 until 2023-12-31
+    2021-03-01 MA-2 maintain 2 of SA-9 until 2023-12-31
+    2021-04-01 UP-1 upgrade 4 of RE-1 and 2 of MA-2 to 6 Draw 4 with maintenance
+    2021-06-01 TI-1 trade-in 6 of UP-1 and 2 of SA-9 to 4 Suite 2018 with maintenance
+    2024-01-01 MA-3 maintain 4 of TI-1 until 2025-12-31
+    """
+  with_suite(history, () => {
+    write_file("catalog", suite_catalog + "path Draw 4 to Suite 2018 at 2:1")
+    expect run_command("proof catalog history --on 2025-06-01") == printed("""
+      Proof of seats on 2025-06-01
+
+      MA-3: Acme holds 4 seats of Suite 2025
+        May run Suite 2018, licensed by TI-1
+        May run Suite 2022, released on 2022-06-01 under SA-9, RE-1
+        May run Suite 2025, released on 2025-02-03 under MA-3
+        2016-01-10  PO-1  purchase 8 seats of Draw 3 for Acme
+        2020-01-01  SA-9  maintain 4 of PO-1 until 2023-12-31
+        2020-02-01  MA-1  maintain 4 of PO-1 until 2020-12-31
+        2021-02-01  RE-1  reinstate 4 of MA-1 until 2023-12-31
+        2021-03-01  MA-2  maintain 2 of SA-9 until 2023-12-31
+        2021-04-01  UP-1  upgrade 4 of RE-1 (as Draw 3) and 2 of MA-2 (as Draw 3) to 6 seats of Draw 4 at 1:1, with maintenance until 2023-12-31
+        2021-06-01  TI-1  trade-in 6 of UP-1 (as Draw 4) and 2 of SA-9 (as Draw 3) to 4 seats of Suite 2018 at 2:1, with maintenance until 2023-12-31
+        2024-01-01  MA-3  maintain 4 of TI-1 until 2025-12-31
+      """)
+  })
+}
+
 const shared_contract = """
   2016-01-10 PO-1 purchase 10 Draw 3 for Acme
   2016-01-10 PO-2 purchase 10 Draw 3 for Labs
