@@ -1,5 +1,13 @@
-import ./model { random_stories }
+import random
+import ./batches { Ratio }
+import ./catalog { VersionName }
+import ./days
+import ./holdings
+import ./model { Story, after, random_stories }
+import ./records { Action, BatchName, Conversion, Purchase, Source }
+import ./reports { Filter }
 import ./samples { replayed }
+import ./worlds { Launch, Route, World }
 
 test "a version is credited to the contract that ran when it came out, and not to one cut short" {
   ledger = replayed("""
@@ -59,4 +67,92 @@ test "every grant cites a document in the lineage that could have given it" (see
       }
     }
   }
+}
+
+// Two products that trade for each other, and that each have a release every third day.
+fn busy_world() -> World {
+  var world = World { releases: [], routes: [], terms: Map() }
+  for product in ["Draw", "Suite"] {
+    world.terms[product] = :any_time
+    for rank in 0..10 {
+      world.releases.push(Launch {
+        name: VersionName { product, version: "{rank}" },
+        day: 3 * rank,
+      })
+    }
+  }
+
+  ratio = Ratio { takes: 1, gives: 1 }
+  world.routes = [Route { from: 0, to: 10, ratio }, Route { from: 10, to: 0, ratio }]
+  world
+}
+
+// Few random stories pool kept maintenance again and again, so this one does little else.
+fn story_of_pools(seed: u64) -> Story {
+  var rng = random.stream(seed, 4)
+  world = busy_world()
+  var story = Story { world, ledger: Ledger.new(world.catalog(), 30) }
+  for step in 0..80 {
+    day = step / 4
+    record = Record { day, id: "R{99 - step}", action: draw_pooling(edit rng, story, day) }
+    story.seats = after(world, story.seats, record) else continue
+    story.ledger.apply(record)
+    story.records.push(record)
+  }
+
+  story
+}
+
+fn draw_pooling(edit rng: random.Rng, story: Story, day: Int) -> Action {
+  releases = story.world.releases
+  one = rng.choice(story.seats)
+    else return :purchase(Purchase { seats: 8, version: releases[0].name, holder: "Acme" })
+  alike = story.seats.filter(seat => seat.license == one.license)
+  sources = rng.sample(alike, rng.between(1, min(alike.size, 3)))
+    .map(seat => Source { seats: 1, from: BatchName { record: seat.record, part: seat.part } })
+  until = day + rng.below(16)
+  match rng.below(10) {
+    0..=2 => :change(sources, :maintenance(:contract(until)))
+    3 => :change(sources, :maintenance(:reinstate(until)))
+    4 => :change(sources, :maintenance(:lapse))
+    else => :convert(sources, Conversion {
+      kind: :trade_in,
+      seats: sources.size,
+      version: releases[10 - one.license].name,
+      keeps_maintenance: true,
+    })
+  }
+}
+
+// Returns the lines of a proof that credit maintenance, as the model expects them.
+fn model_credits(story: Story) -> List<Text> {
+  ids = story.accepted().map(record => copy record.id)
+  var lines = List<Text>()
+  for id in holdings.list(story.ledger).flat_map(holding => copy holding.batches) {
+    name = story.ledger.entitlement(id).name
+    seat = story.seats.first_where(
+      one => one.record == name.record and one.part == (name.part else 1)
+    ) else panic("the model has each live batch")
+    for version in seat.versions(story.world, story.ledger.day) {
+      if version == seat.license { continue }
+      release = story.world.releases[version]
+      payers = ids.filter(payer => seat.paid_by.has((release.day, payer))).join(", ")
+      lines.push("  May run {release.name}, released on {days.text(release.day)} under {payers}")
+    }
+  }
+
+  lines
+}
+
+test "a proof credits each version to the records that paid for the model's seats" (seed: u64) {
+  for story in random_stories(seed) + [story_of_pools(seed)] {
+    lines = reports.proofs(story.ledger, Filter {}).lines().map(line => "{line}")
+    expect lines.filter(line => line.contains(", released on ")) == model_credits(story)
+  }
+}
+
+test "the stories of pools get versions that several records paid for" {
+  lines = List.filled_by(20, seed => model_credits(story_of_pools(u64(seed)))).join([])
+  expect lines.count(line => line.count(", R") == 1) >= 10
+  expect lines.count(line => line.count(", R") >= 2) >= 10
 }

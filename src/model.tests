@@ -16,6 +16,7 @@ pub data Seat {
   holder: Text,
   license: Int,
   covered: Set<Int> = Set(),
+  paid_by: List<(Int, Text)> = [],  // the records to credit for each covered day that has a release
   purchases: Set<Text>,
 }
 
@@ -73,7 +74,7 @@ pub fn after(world: World, before: [Seat], record: Record) -> List<Seat>? {
       for seat in try remove_seats(world, edit seats, sources) {
         parts.push_unique((seat.record, seat.part))
         part = (try parts.find((seat.record, seat.part))) + 1
-        seats.push(Seat { ..try changed(world, seat, change, record.day), record: record.id, part })
+        seats.push(Seat { ..try changed(world, seat, change, record), record: record.id, part })
       }
     }
   }
@@ -122,17 +123,29 @@ fn converted(world: World, base: [Seat], record: Record, conversion: Conversion)
     if base.any(seat => not seat.covered.has(record.day)) { return none }
     last = try base.filter_map(seat => seat.covered.keys().max()).min()
     for day in record.day..=last { made.covered.add(day) }
+    made.paid_by = Set.of(base.flat_map(seat => copy seat.paid_by)).keys()
+    made.paid_by.retain(((day, _)) => made.covered.has(day))
   }
 
   made
 }
 
-fn changed(world: World, take seat: Seat, change: Change, today: Day) -> Seat? {
+// A day that's paid for twice is credited to the first record.
+fn Seat.pay(edit self, world: World, day: Int, id: Text) {
+  if not @covered.has(day) and world.releases.any(release => release.day == day) {
+    @paid_by.push((day, id))
+  }
+
+  @covered.add(day)
+}
+
+fn changed(world: World, take seat: Seat, change: Change, record: Record) -> Seat? {
+  today = record.day
   match change {
     :transfer(holder) => seat.holder = holder
     :maintenance(:contract(until)) => {
       if until < today { return none }
-      for day in today..=until { seat.covered.add(day) }
+      for day in today..=until { seat.pay(world, day, record.id) }
     }
     :maintenance(:reinstate(until)) => {
       last = try seat.covered.keys().max()
@@ -144,11 +157,12 @@ fn changed(world: World, take seat: Seat, change: Change, today: Day) -> Seat? {
       }
 
       if until < today or gap < 0 or not is_offered { return none }
-      for day in last..=until { seat.covered.add(day) }
+      for day in last..=until { seat.pay(world, day, record.id) }
     }
     :maintenance(:lapse) => {
       if seat.covered.is_empty() { return none }
       seat.covered.retain(day => day < today)
+      seat.paid_by.retain(((day, _)) => day < today)
     }
   }
 
