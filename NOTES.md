@@ -28,6 +28,8 @@ None.
 17. The program never guesses whose seats, or which product's, a record takes.
 18. Installs that are audited against another replay get the answer or the refusal that entering
     them afresh would get.
+19. A version gained by maintenance is credited to records that between them paid for its release
+    day on every seat, and to none that didn't pay for it.
 
 ## Other rules that a user would notice
 - Records are replayed by date, and those of one day in the file's order.

@@ -9,6 +9,10 @@ import ./reports { Filter }
 import ./samples { replayed }
 import ./worlds { Launch, Route, World }
 
+fn credits(ledger: Ledger, id: BatchId) -> List<Text> {
+  of(ledger, id).grants.map(grant => grant.records(ledger).join(" "))
+}
+
 test "a version is credited to the contract that ran when it came out, and not to one cut short" {
   ledger = replayed("""
     2010-02-01 A purchase 10 Draw 1 for Acme
@@ -17,7 +21,7 @@ test "a version is credited to the contract that ran when it came out, and not t
     2014-07-01 R reinstate 10 of L until 2014-12-31
     2015-01-01 T transfer 10 of R to Beta
     """)
-  expect of(ledger, 4).grants.map(grant => ledger.record(grant.by).id) == ["A", "M", "R"]
+  expect credits(ledger, 4) == ["A", "M", "R"]
 }
 
 test "a version gained by maintenance that was kept is credited to what paid for its day" {
@@ -30,8 +34,20 @@ test "a version gained by maintenance that was kept is credited to what paid for
     2014-01-01 U upgrade 3 of N to 3 Draw 2 with maintenance
     2015-01-01 T trade-in 3 of U to 2 Suite X with maintenance
     """)
-  expect of(ledger, 5).grants.map(grant => ledger.record(grant.by).id) == ["U", "R", "N"]
-  expect of(ledger, 6).grants.map(grant => ledger.record(grant.by).id) == ["T", "N"]
+  expect credits(ledger, 5) == ["U", "R", "N"]
+  expect credits(ledger, 6) == ["T", "N"]
+}
+
+test "a caller gets each part that paid for a pool, and each of their records once" {
+  ledger = replayed("""
+    2010-02-01 A purchase 2 Draw 1 for Acme
+    2010-02-01 B purchase 1 Draw 1 for Acme
+    2013-01-01 N maintain 1 of A and 1 of B until 2014-12-31
+    2013-01-01 M maintain 1 of A until 2014-12-31
+    2013-02-01 U upgrade 1 of N part 2 and 1 of M and 1 of N to 3 Draw 2 with maintenance
+    """)
+  expect of(ledger, 5).grants.map(grant => copy grant.by) == [[5], [2, 3, 4]]
+  expect credits(ledger, 5) == ["U", "N M"]
 }
 
 test "a license is credited to its conversion, even if maintenance paid for its day" {
@@ -40,18 +56,19 @@ test "a license is credited to its conversion, even if maintenance paid for its 
     2012-01-01 M maintain 3 of A until 2013-12-31
     2012-06-01 U upgrade 3 of M to 3 Draw 2 with maintenance
     """)
-  expect of(ledger, 2).grants.map(grant => ledger.record(grant.by).id) == ["U"]
+  expect credits(ledger, 2) == ["U"]
 }
 
 test "every grant cites a document in the lineage that could have given it" (seed: u64) {
   ledger = random_stories(seed)[each(0, 1)].ledger
   for id, batch in ledger.batches.all {
     found = of(ledger, id)
-    for grant in found.grants {
-      expect found.lineage.has(grant.by)
-      record = ledger.record(grant.by)
-      name = ledger.vendors.name(grant.version)
-      released = ledger.vendors.release(grant.version).day
+    expect found.grants.all(grant => grant.by.size > 0)
+    for (version, by) in found.grants.flat_map(grant => grant.by.map(by => (grant.version, by))) {
+      expect found.lineage.has(by)
+      record = ledger.record(by)
+      name = ledger.vendors.name(version)
+      released = ledger.vendors.release(version).day
       expect match record.action {
         :purchase(purchase) => purchase.version == name
         :convert(_, conversion) => conversion.version == name

@@ -103,7 +103,8 @@ fn proof_of(ledger: Ledger, id: BatchId) -> Text {
       "released on {days.text(ledger.vendors.release(grant.version).day)} under"
     }
 
-    text += "  May run {ledger.vendors.name(grant.version)}, {reason} {ledger.record(grant.by).id}\n"
+    by = grant.records(ledger).join(", ")
+    text += "  May run {ledger.vendors.name(grant.version)}, {reason} {by}\n"
   }
 
   older = downgrades.of(ledger, id).map(version => "{ledger.vendors.name(version)}")

@@ -71,6 +71,8 @@ printf 'path P0 v2010 to P1 v2010\npath P1 v2010 to P0 v2010\n' >> catalog
 
 "$PROGRAM" proof catalog history --on 2025-12-31 > out
 grep -q '^T100000: H0 holds 40,000 seats of P1 v2024$' out
-test "$(grep -c '^  May run .* under M[0-9]*$' out)" = 14
+test "$(grep -c '^  May run .* under M1, ' out)" = 14
+contracts=$(seq -f 'M%.0f' -s ', ' 40000)
+test "$(sed -n 's/^  May run .* under //p' out | sort -u)" = "$contracts"
 test "$(grep -c ', with maintenance until 2024-12-31$' out)" = 100001
 test "$(grep -c '^Note: ' out)" = 0
