@@ -864,6 +864,39 @@ test "a pool of pools credits what first paid for each base batch, once" with sc
   })
 }
 
+test "stores whose seats were upgraded together each cite the purchase" with scenarios {
+  var history = """
+    2010-04-01 PO purchase 3 Draw 1 for HQ
+    2010-05-01 T1 transfer 1 of PO to S1
+    2010-05-01 T2 transfer 1 of PO to S2
+    2010-05-01 T3 transfer 1 of PO to S3
+    2011-01-01 M2011 maintain 1 of T1 and 1 of T2 and 1 of T3 until 2011-12-31
+
+    """
+  for year in 2012..=2023 {
+    history += "{year}-01-01 M{year} maintain 3 of M{year - 1} until {year}-12-31\n"
+  }
+
+  history += """
+    2025-01-01 BACK transfer 3 of M2023 to HQ
+    2025-01-01 UP upgrade 3 of BACK to 3 Draw 5
+    2025-01-02 V1 transfer 1 of UP to S1
+    2025-01-02 V2 transfer 1 of UP to S2
+    2025-01-02 V3 transfer 1 of UP to S3
+    """
+  with_example(() => {
+    write_file("history", history)
+    expect run_command("seats catalog history --on 2025-06-01") == printed("""
+      Seats on 2025-06-01
+
+      Holder  Product  Highest  Seats  Maintained  Purchases
+      S1      Draw     5            1           0  PO
+      S2      Draw     5            1           0  PO
+      S3      Draw     5            1           0  PO
+      """)
+  })
+}
+
 const shared_contract = """
   2016-01-10 PO-1 purchase 10 Draw 3 for Acme
   2016-01-10 PO-2 purchase 10 Draw 3 for Labs
