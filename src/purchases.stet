@@ -1,15 +1,14 @@
 // Finds the purchases behind many batches at once. Following each one's lineage by itself would
 // take too long when they were split, one after another, from the same seats.
+import masks
+import sorted { SortedMap }
 import ./batches { BatchId }
+import ./holdings { Holding }
 import ./ledger { Ledger }
 
 // Returns for each batch the ids of the full purchases that it rests on, from the oldest.
 pub fn of(ledger: Ledger, ids: [BatchId]) -> Map<BatchId, List<Text>> {
-  // A batch with one source has that source's purchases. Its root is a purchase, or pooled several.
-  var roots = List<BatchId>()
-  for id, batch in ledger.batches.all {
-    roots.push(if batch.taken.size == 1 { roots[batch.taken.key_at(0)] } else { id })
-  }
+  roots = roots_of(ledger)
 
   // Answers are kept just for the roots that were asked for, and those that several others need.
   var kept = Set.of(ids.map(id => roots[id])), needed = copy kept
@@ -49,4 +48,154 @@ fn behind(
   }
 
   found.keys().filter(id => ledger.batches.all[id].origin is :purchase).sorted()
+}
+
+// Returns each batch's root, which has the same purchases. It's a purchase, or pooled several
+// roots.
+fn roots_of(ledger: Ledger) -> List<BatchId> {
+  claim result.size == ledger.batches.all.size and every id, root in result { 0 <= root <= id }
+
+  var roots = List<BatchId>()
+  for id, batch in ledger.batches.all {
+    first = if batch.taken.is_empty() { id } else { roots[batch.taken.key_at(0)] }
+    roots.push(if batch.taken.all((source, _) => roots[source] == first) { first } else { id })
+  }
+
+  roots
+}
+
+// Returns what `Holding.purchases` would for each of the rows. A row may have thousands of batches
+// that each rest on thousands of purchases, so this can't be put together from the answers of `of`.
+pub fn of_rows(ledger: Ledger, rows: [Holding]) -> List<List<Text>> {
+  claim result.size == rows.size
+  claim every at, cited in result { can_be_cited(ledger, rows[at], cited) }
+
+  roots = roots_of(ledger)
+  var all = List<List<Text>>()
+  while all.size < rows.size {
+    invariant all.size <= rows.size
+    invariant every at, cited in all { can_be_cited(ledger, rows[at], cited) }
+
+    all += of_few_rows(ledger, rows[all.size..min(all.size + 64, rows.size)], roots)
+  }
+
+  all
+}
+
+// Follows up to 64 rows back together. Each root that's pending has a bit for each row that rests
+// on it, and the latest goes first, so that none is visited twice.
+fn of_few_rows(ledger: Ledger, rows: [Holding], roots: [BatchId]) -> List<List<Text>> {
+  require rows.size <= 64
+
+  claim result.size == rows.size
+  claim every at, cited in result { can_be_cited(ledger, rows[at], cited) }
+
+  var pending = SortedMap<BatchId, u64>.new()
+  for at, row in rows {
+    invariant pending.is_valid()
+    invariant every done in 0..at { rows[done].batches.size == 0 or is_waiting(pending, done) }
+
+    for done, id in row.batches {
+      invariant pending.is_valid() and (done == 0 or is_waiting(pending, at))
+      invariant every earlier in 0..at {
+        rows[earlier].batches.size == 0 or is_waiting(pending, earlier)
+      }
+
+      add_rows(edit pending, roots[id], u64(1) << at)
+    }
+  }
+
+  var cited = List.filled(rows.size, List<Text>())
+  while not pending.is_empty() {
+    invariant pending.is_valid() and cited.size == rows.size
+    invariant every ids in cited { are_purchases(ledger, ids) }
+    invariant every at, row in rows {
+      row.batches.size == 0 or cited[at].size > 0 or is_waiting(pending, at)
+    }
+
+    spec before = pending
+    next = pending.pop_last() else panic("it isn't empty")
+    prove every root: BatchId {
+      before.get(root) == if root == next.key { some(next.value) } else { pending.get(root) }
+    }
+
+    spec rest = pending
+    prove every at in 0..64 {
+      not is_waiting(before, at) or is_waiting(rest, at) or has_bit(next.value, at)
+    }
+
+    batch = ledger.batches.all[next.key]
+    if batch.origin is :purchase {
+      cite(edit cited, next.value, batch.details.name.record)
+    } else {
+      for done in 0..batch.taken.size {
+        invariant pending.is_valid()
+        invariant every at in 0..64 {
+          is_waiting(pending, at)
+            or not (is_waiting(rest, at) or (done > 0 and has_bit(next.value, at)))
+        }
+
+        add_rows(edit pending, roots[batch.taken.key_at(done)], next.value)
+      }
+    }
+  }
+
+  cited.map(ids => ids.reversed())
+}
+
+fn add_rows(edit pending: SortedMap<BatchId, u64>, root: BatchId, rows: u64) {
+  proved require pending.is_valid()
+
+  claim pending.is_valid()
+  claim every at in 0..64 {
+    if has_bit(rows, at) or is_waiting(old pending, at) { is_waiting(pending, at) }
+  }
+
+  had = pending.get(root) else 0
+  prove every at in 0..64 {
+    has_bit(had | rows, at) == (has_bit(had, at) or has_bit(rows, at))
+  }
+
+  _ = pending.put(root, had | rows)
+  prove pending.get(root) == (had | rows)
+  prove every other: BatchId {
+    other == root or pending.get(other) == (old pending).get(other)
+  }
+}
+
+// Adds a purchase to the list of each row that has its bit set.
+fn cite(edit cited: List<List<Text>>, rows: u64, purchase: Text) {
+  claim cited.size == (old cited).size
+  claim every at, ids in cited {
+    ids == (old cited)[at] + if has_bit(rows, at) { [purchase] } else { [] }
+  }
+
+  var left = rows
+  while left != 0 {
+    invariant cited.size == (old cited).size
+    invariant every at in 0..64 { has_bit(rows, at) or not has_bit(left, at) }
+    invariant every at, ids in cited {
+      ids
+        == (old cited)[at]
+          + if has_bit(rows, at) and not has_bit(left, at) { [purchase] } else { [] }
+    }
+
+    cited[masks.first_set_bit(left)].push(purchase)
+    left = masks.clear_first_set_bit(left)
+  }
+}
+
+spec fn is_waiting(pending: SortedMap<BatchId, u64>, row: Int) -> Bool {
+  any root: BatchId { pending.get(root) is some(rows) and has_bit(rows, row) }
+}
+
+// Whether a row that has seats cites at least one purchase record, and nothing else.
+spec fn can_be_cited(ledger: Ledger, row: Holding, cited: [Text]) -> Bool {
+  (row.batches.size == 0 or cited.size > 0) and are_purchases(ledger, cited)
+}
+
+spec fn are_purchases(ledger: Ledger, ids: [Text]) -> Bool {
+  every id in ids {
+    ledger.accepted(id) is some(record) and record.action is :purchase(_)
+  }
 }

@@ -1,5 +1,5 @@
 import random
-import ./holdings { Holding }
+import ./catalog { Version }
 import ./model_notes
 import ./samples { replayed }
 
@@ -26,5 +26,20 @@ test "any batches cite what a row of seats would for each" (seed: u64) {
       row = Holding { holder: "", highest: owned.highest_version(id), batches: [id] }
       (id, row.purchases(owned))
     })
+  }
+}
+
+test "any rows, however many, cite together what each would by itself" (seed: u64) {
+  var rng = random.stream(seed, 1)
+  for story in model_notes.stories(seed) {
+    owned = story.ledger
+    all = List.filled_by(owned.batches.all.size, id => id)
+    rows = List.filled_by(rng.below(200), _ => Holding {
+      holder: "",
+      highest: Version { product: 0, rank: 0 },
+      batches: rng.sample(all, rng.between(0, min(all.size, 3))),
+    })
+
+    expect of_rows(owned, rows) == rows.map(row => row.purchases(owned))
   }
 }

@@ -59,8 +59,10 @@ fn describe_seats(ledger: Ledger, filter: Filter) -> Text {
   var rows: List<List<Text>> = [
     ["Holder", "Product", "Highest", "Seats", "Maintained", "Purchases"],
   ]
-  for holding in holdings.list(ledger) {
-    if not filter.matches(ledger, ledger.entitlement(holding.batches[0])) { continue }
+  var shown = holdings.list(ledger)
+  shown.retain(holding => filter.matches(ledger, ledger.entitlement(holding.batches[0])))
+  bought = purchases.of_rows(ledger, shown)
+  for at, holding in shown {
     highest = ledger.vendors.name(holding.highest)
     rows.push([
       holding.holder,
@@ -68,7 +70,7 @@ fn describe_seats(ledger: Ledger, filter: Filter) -> Text {
       highest.version,
       holding.seats.with_commas(),
       holding.maintained.with_commas(),
-      holding.purchases(ledger).join(", "),
+      bought[at].join(", "),
     ])
   }
 
