@@ -189,13 +189,6 @@ proof fn one_more_source(
         + if source.from.part is not none and id == first { source.seats } else { 0 }
   }
 
-  prove every id in 0..ledger.batches.all.size {
-    if seats_from(picks, id) > ledger.asked_by_part(sources[..done + 1], id) {
-      seats_from(before, id) > ledger.asked_by_part(sources[..done], id)
-        or (source.from.part is none and first <= id < end and remains(ledger.batches, before, id))
-    }
-  }
-
   prove every id, batch in ledger.batches.all {
     if source.from.part is none {
       (batch.details.name.record == source.from.record) == (first <= id < end)

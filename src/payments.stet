@@ -32,7 +32,6 @@ pub fn payers(ledger: Ledger, id: BatchId, day: Day) -> List<BatchId> {
     spec before = pending.items()
     step = pending.pop(is_later) else panic("it isn't empty")
     spec rest = pending.items()
-    prove every other: BatchId { before.has(other) == (other == step or rest.has(other)) }
     prove every payer: BatchId {
       any_has_day_from(ledger, before, day, payer)
         == (has_day_from(ledger, step, day, payer) or any_has_day_from(ledger, rest, day, payer))

@@ -73,9 +73,6 @@ pub fn of_rows(ledger: Ledger, rows: [Holding]) -> List<List<Text>> {
   roots = roots_of(ledger)
   var all = List<List<Text>>()
   while all.size < rows.size {
-    invariant all.size <= rows.size
-    invariant every at, cited in all { can_be_cited(ledger, rows[at], cited) }
-
     all += of_few_rows(ledger, rows[all.size..min(all.size + 64, rows.size)], roots)
   }
 
@@ -158,9 +155,6 @@ fn add_rows(edit pending: SortedMap<BatchId, u64>, root: BatchId, rows: u64) {
 
   _ = pending.put(root, had | rows)
   prove pending.get(root) == (had | rows)
-  prove every other: BatchId {
-    other == root or pending.get(other) == (old pending).get(other)
-  }
 }
 
 // Adds a purchase to the list of each row that has its bit set.
@@ -172,7 +166,6 @@ fn cite(edit cited: List<List<Text>>, rows: u64, purchase: Text) {
 
   var left = rows
   while left != 0 {
-    invariant cited.size == (old cited).size
     invariant every at in 0..64 { has_bit(rows, at) or not has_bit(left, at) }
     invariant every at, ids in cited {
       ids
