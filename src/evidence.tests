@@ -168,6 +168,18 @@ test "a proof credits each version to the records that paid for the model's seat
   }
 }
 
+test "a license is credited to the latest conversion, however often it was traded back" (
+  seed: u64,
+) {
+  ledger = story_of_pools(seed).ledger
+  for id, batch in ledger.batches.all {
+    found = of(ledger, id)
+    latest = found.lineage.last_where(step => ledger.batches.all[step].origin is not :split)
+      else panic("a lineage begins with a purchase")
+    expect found.grants.has(Grant { version: batch.details.rights.license, by: [latest] })
+  }
+}
+
 test "the stories of pools get versions that several records paid for" {
   lines = List.filled_by(20, seed => model_credits(story_of_pools(u64(seed)))).join([])
   expect lines.count(line => line.count(", R") == 1) >= 10
