@@ -14,9 +14,21 @@ pub fn payers(ledger: Ledger, id: BatchId, day: Day) -> List<BatchId> {
     }
   }
 
+  start = first_with_day(ledger, id, day)
+  if ledger.batches.all[start].taken.size == 1 {
+    prove if is_covered(ledger, id, day) {
+      is_paid_by(ledger, id, day, [start]) and paid(ledger, start, day)
+    } by {
+      payers_paid_for_all(ledger, id, day, [start])
+      payer_paid(ledger, id, day, start)
+    }
+
+    return [start]
+  }
+
   // Taking the latest batch first brings together all the ways that lead to the same one.
   var found = List<BatchId>(), pending = Heap<BatchId>()
-  pending.push(id, is_later)
+  pending.push(start, is_later)
   while not pending.is_empty() {
     invariant if is_covered(ledger, id, day) {
       every other in pending.items() { is_covered(ledger, other, day) }
@@ -83,6 +95,24 @@ pub fn payers(ledger: Ledger, id: BatchId, day: Day) -> List<BatchId> {
   found
 }
 
+// Goes back to where the seats gained the day, but stops at a pool. Most seats never meet one.
+fn first_with_day(ledger: Ledger, id: BatchId, day: Day) -> BatchId {
+  claim if is_covered(ledger, id, day) { has_same_payers(ledger, id, result, day) }
+  claim ledger.batches.all[result].taken.size != 1
+    or not is_covered(ledger, ledger.batches.all[result].taken.key_at(0), day)
+
+  var earliest = id
+  while ledger.batches.all[earliest].taken.size == 1 {
+    invariant if is_covered(ledger, id, day) { has_same_payers(ledger, id, earliest, day) }
+
+    source = ledger.batches.all[earliest].taken.key_at(0)
+    if not ledger.entitlement(source).rights.coverage.covers(day) { break }
+    earliest = source
+  }
+
+  earliest
+}
+
 fn is_later(one: BatchId, other: BatchId) -> Bool { one > other }
 
 pub spec fn is_covered(ledger: Ledger, id: BatchId, day: Int) -> Bool {
@@ -120,6 +150,12 @@ pub spec fn has_day_from(ledger: Ledger, id: BatchId, day: Int, payer: BatchId) 
   if every source, _ in batch.taken { not is_covered(ledger, source, day) } { return id == payer }
   any source, _ in batch.taken {
     0 <= source < id and has_day_from(ledger, source, day, payer)
+  }
+}
+
+spec fn has_same_payers(ledger: Ledger, id: BatchId, earlier: BatchId, day: Int) -> Bool {
+  is_covered(ledger, earlier, day) and every payer: BatchId {
+    has_day_from(ledger, id, day, payer) == has_day_from(ledger, earlier, day, payer)
   }
 }
 
