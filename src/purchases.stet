@@ -73,7 +73,7 @@ pub fn of_rows(ledger: Ledger, rows: [Holding]) -> List<List<Text>> {
   roots = roots_of(ledger)
   var all = List<List<Text>>()
   while all.size < rows.size {
-    all += of_few_rows(ledger, rows[all.size..min(all.size + 64, rows.size)], roots)
+    all.append(of_few_rows(ledger, rows[all.size..min(all.size + 64, rows.size)], roots))
   }
 
   all
@@ -137,7 +137,8 @@ fn of_few_rows(ledger: Ledger, rows: [Holding], roots: [BatchId]) -> List<List<T
     }
   }
 
-  cited.map(ids => ids.reversed())
+  for edit ids in cited { ids.reverse() }
+  cited
 }
 
 fn add_rows(edit pending: SortedMap<BatchId, u64>, root: BatchId, rows: u64) {

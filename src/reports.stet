@@ -56,13 +56,20 @@ pub fn shows_shortage(ledger: Ledger, found: Audit, filter: Filter) -> Bool {
 }
 
 fn describe_seats(ledger: Ledger, filter: Filter) -> Text {
+  rows = seat_rows(ledger, filter)
+  if rows.size == 1 { return "No seats on {days.text(ledger.day)}\n" }
+  "Seats on {days.text(ledger.day)}\n\n"
+    + unicode.format_table(rows, [:left, :left, :left, :right, :right])
+}
+
+fn seat_rows(ledger: Ledger, filter: Filter) -> List<List<Text>> {
+  var shown = holdings.list(ledger)
+  shown.retain(holding => filter.matches(ledger, ledger.entitlement(holding.batches[0])))
   var rows: List<List<Text>> = [
     ["Holder", "Product", "Highest", "Seats", "Maintained", "Purchases"],
   ]
-  var shown = holdings.list(ledger)
-  shown.retain(holding => filter.matches(ledger, ledger.entitlement(holding.batches[0])))
-  bought = purchases.of_rows(ledger, shown)
-  for at, holding in shown {
+  for at, bought in take purchases.of_rows(ledger, shown) {
+    holding = shown[at]
     highest = ledger.vendors.name(holding.highest)
     rows.push([
       holding.holder,
@@ -70,13 +77,11 @@ fn describe_seats(ledger: Ledger, filter: Filter) -> Text {
       highest.version,
       holding.seats.with_commas(),
       holding.maintained.with_commas(),
-      bought[at].join(", "),
+      bought.join(", "),
     ])
   }
 
-  if rows.size == 1 { return "No seats on {days.text(ledger.day)}\n" }
-  "Seats on {days.text(ledger.day)}\n\n"
-    + unicode.format_table(rows, [:left, :left, :left, :right, :right])
+  rows
 }
 
 fn describe_proofs(ledger: Ledger, filter: Filter) -> Text {
