@@ -87,6 +87,10 @@ pub fn list(ledger: Ledger) -> List<Holding> {
     holding.batches.push(id)
   }
 
+  prove every id, seats in ledger.batches.live {
+    seats == 0 or any _, holding in holdings { holding.batches.has(id) }
+  }
+
   holdings.values().sorted_by(holding => {
     (holding.holder, ledger.vendors.name(holding.highest).product, -holding.highest.rank)
   })
