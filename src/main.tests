@@ -2,6 +2,7 @@
 import random
 import tasks
 import server/scenarios { CommandResult, run_command, start_command, write_file }
+import ./commands { Files, draw_releases, example, printed, usual_catalog, with_files }
 import ./days { Day }
 import ./model { Story, random_stories }
 import ./model_audit
@@ -9,22 +10,8 @@ import ./model_files
 import ./model_notes
 import ./records { Record }
 
-const catalog_bytes: [u8] = embed "../example/catalog.txt"
-const history_bytes: [u8] = embed "../example/history.txt"
-const installs_bytes: [u8] = embed "../example/installs.txt"
-
-fn with_example(scene: fn()) {
-  scenarios.run(main, autostart: false, () => {
-    write_file("catalog", catalog_bytes)
-    write_file("history", history_bytes)
-    scene()
-  })
-}
-
-fn printed(lines: Str) -> CommandResult { CommandResult { stdout: "{lines}\n" } }
-
 test "seats are counted by highest version" with scenarios {
-  with_example(() => {
+  with_files(example, () => {
     expect run_command("seats catalog history --on 2025-06-01") == printed("""
       Seats on 2025-06-01
 
@@ -44,7 +31,7 @@ test "seats are counted by highest version" with scenarios {
 }
 
 test "a proof lists the versions and the documents behind them" with scenarios {
-  with_example(() => {
+  with_files(example, () => {
     expect run_command("proof catalog history --on 2019-05-01 --holder Acme").stdout.contains("""
       MA-2: Acme holds 55 seats of Draw 4
         May run Draw 2, licensed by UP-1
@@ -68,18 +55,15 @@ test "a proof lists the versions and the documents behind them" with scenarios {
 }
 
 test "a proof words a lapse, a reinstatement and a pooled trade-in" with scenarios {
-  with_example(() => {
-    write_file(
-      "history",
-      """
-        2013-01-01 A purchase 3 Draw 2 for Acme
-        2014-01-01 M maintain 3 of A until 2019-12-31
-        2015-01-01 L lapse 3 of M
-        2016-01-01 R reinstate 3 of L until 2019-12-31
-        2016-02-01 B purchase 1 Draw 3 for Acme
-        2020-01-01 T trade-in 3 of R and 1 of B to 2 "Studio Suite" 2018
-        """,
-    )
+  history = """
+    2013-01-01 A purchase 3 Draw 2 for Acme
+    2014-01-01 M maintain 3 of A until 2019-12-31
+    2015-01-01 L lapse 3 of M
+    2016-01-01 R reinstate 3 of L until 2019-12-31
+    2016-02-01 B purchase 1 Draw 3 for Acme
+    2020-01-01 T trade-in 3 of R and 1 of B to 2 "Studio Suite" 2018
+    """
+  with_files(Files { ..example, history }, () => {
     expect run_command("proof catalog history --on 2020-01-01") == printed("""
       Proof of seats on 2020-01-01
 
@@ -96,7 +80,7 @@ test "a proof words a lapse, a reinstatement and a pooled trade-in" with scenari
 }
 
 test "lapsed seats are listed with their options" with scenarios {
-  with_example(() => {
+  with_files(example, () => {
     expect run_command("options catalog history --on 2025-06-01") == printed("""
       Lapsed maintenance on 2025-06-01
 
@@ -126,7 +110,7 @@ test "lapsed seats are listed with their options" with scenarios {
 }
 
 test "a report can be narrowed, but not to a name that nobody has" with scenarios {
-  with_example(() => {
+  with_files(example, () => {
     expect run_command("seats catalog history --on 2020-01-01 --holder Acme --product Draw")
       == printed("""
         Seats on 2020-01-01
@@ -148,14 +132,14 @@ test "a report can be narrowed, but not to a name that nobody has" with scenario
 }
 
 test "the day defaults to today" with scenarios {
-  with_example(() => {
+  with_files(example, () => {
     expect run_command("seats catalog history")
       == run_command("seats catalog history --on {time.date(Clock.now())}")
   })
 }
 
 test "bad lines and refused records are listed in place of a report" with scenarios {
-  with_example(() => {
+  with_files(example, () => {
     write_file(
       "bad",
       "# A comment\n2011-01-01 A purchase 1 Draw 9 for Acme\n2012-01-01 L lapse 1 of A",
@@ -180,7 +164,7 @@ test "bad lines and refused records are listed in place of a report" with scenar
 }
 
 test "a missing file or a wrong option exits with 2" with scenarios {
-  with_example(() => {
+  with_files(example, () => {
     expect run_command("seats catalog x")
       == CommandResult { exit_code: 2, stderr: "rights: \"x\": no such file or folder\n" }
     expect run_command("seats catalog history --on 2020-02-30").exit_code == 2
@@ -196,8 +180,7 @@ test "every report refuses an option that's given twice, even with the same valu
     ("--on", "2025-06-01", "2025-06-02"),
   )
   second = each(first, other)
-  with_example(() => {
-    write_file("installs", installs_bytes)
+  with_files(example, () => {
     files = if report == "audit" { "catalog history installs" } else { "catalog history" }
     answer = run_command("{report} {option}={first} {files} {option} {second}")
     expect answer.exit_code == 2 and answer.stdout == ""
@@ -206,28 +189,10 @@ test "every report refuses an option that's given twice, even with the same valu
 }
 
 test "a reader that goes away ends the tool with 141" with scenarios {
-  with_example(() => {
+  with_files(example, () => {
     process = start_command("seats catalog history")
     process.close_output()
     expect process.wait_for_exit(1m) == 141
-  })
-}
-
-const small_catalog = """
-  release Draw 1 2010-03-01
-  release Draw 2 2012-06-01
-  release Draw 3 2015-09-15
-  release Draw 4 2019-04-02
-  release Suite 1 2014-01-15
-  path Draw 1 to Draw 2
-  path Draw 2 to Suite 1 at 2:1
-  """
-
-fn with_history(history: Str, scene: fn()) {
-  scenarios.run(main, autostart: false, () => {
-    write_file("catalog", small_catalog)
-    write_file("history", history)
-    scene()
   })
 }
 
@@ -236,7 +201,7 @@ test "a store's number isn't taken for a comment" with scenarios {
     2013-01-10 PO-1 purchase 5 Draw 2 for "Store #12"
     2013-01-10 PO-2 purchase 7 Draw 2 for Store #13
     """
-  with_history(history, () => {
+  with_files(Files { history }, () => {
     expect run_command("seats catalog history --on 2025-06-01") == CommandResult {
       exit_code: 1,
       stderr: "history:2: a word begins with #: put the name in quotes, or a space after the #\n",
@@ -251,7 +216,7 @@ test "stores in quotes are kept apart, among comments" with scenarios {
     2013-01-10 PO#1 purchase 5 Draw 2 for "Store #12" # see #4
     2013-01-10 PO#2 purchase 7 Draw 2 for "Store #13" #
     """
-  with_history(history, () => {
+  with_files(Files { history }, () => {
     expect run_command("seats catalog history --on 2025-06-01") == printed("""
       Seats on 2025-06-01
 
@@ -267,7 +232,7 @@ test "a pasted no-break space doesn't make a second holder" with scenarios {
     2013-01-10 PO-1 purchase 5 Draw 2 for Acme
     2012-07-01 PO-2 purchase 9 Draw 2 for Acme\u{a0}
     """
-  with_history(history, () => {
+  with_files(Files { history }, () => {
     expect run_command("seats catalog history --on 2025-06-01 --holder Acme") == CommandResult {
       exit_code: 1,
       stderr: "history:2: \"Acme\u{a0}\" differs only in case or spaces from \"Acme\" on line 1\n",
@@ -281,7 +246,7 @@ test "a holder's second spelling is refused even after the report's day" with sc
     2013-01-10 PO-2 purchase 7 Draw 2 for Acme
     2026-01-10 TR-1 transfer 7 of PO-2 to "MÜLLER  labs"
     """
-  with_history(history, () => {
+  with_files(Files { history }, () => {
     expect run_command("seats catalog history --on 2025-06-01") == CommandResult {
       exit_code: 1,
       stderr: `history:3: "MÜLLER  labs" differs only in case or spaces from "Müller Labs"`
@@ -297,7 +262,8 @@ const prepaid = """
   """
 
 test "an upgrade that throws away maintenance and a higher version is noted" with scenarios {
-  with_history(prepaid + "2015-10-01 UP-1 upgrade 8 of MA-1 to 8 Draw 2", () => {
+  history = prepaid + "2015-10-01 UP-1 upgrade 8 of MA-1 to 8 Draw 2"
+  with_files(Files { history }, () => {
     expect run_command("options catalog history --on 2025-06-01") == printed("""
       No lapsed maintenance on 2025-06-01
 
@@ -313,7 +279,7 @@ test "an upgrade's notes go by what the seats had on its own day" with scenarios
     2016-01-01 LA-1 lapse 5 of MA-1
     2016-02-01 UP-2 upgrade 5 of LA-1 to 5 Draw 2
     """
-  with_history(history, () => {
+  with_files(Files { history }, () => {
     expect run_command("seats catalog history --on 2025-06-01") == printed("""
       Seats on 2025-06-01
 
@@ -332,15 +298,15 @@ test "a sale with a mistyped year is noted, after a pooled trade-in's notes" wit
     2013-01-10 PO-2 purchase 1 Draw 2 for Acme
     2013-02-01 MA-1 maintain 4 of PO-1 and 1 of PO-2 until 2014-07-01
     2013-02-01 MA-2 maintain 2 of PO-1 until 2014-06-30
-    2014-06-30 TI-1 trade-in 1 of MA-1 part 2 and 2 of MA-2 and 3 of MA-1 part 1 to 3 Suite 1
+    2014-06-30 TI-1 trade-in 1 of MA-1 part 2 and 2 of MA-2 and 3 of MA-1 part 1 to 3 Suite 2014
     2205-01-10 TR-1 transfer 3 of TI-1 to Beta
     """
-  with_history(history, () => {
+  with_files(Files { history }, () => {
     expect run_command("seats catalog history --on 2025-06-01 --product Suite") == printed("""
       Seats on 2025-06-01
 
       Holder  Product  Highest  Seats  Maintained  Purchases
-      Acme    Suite    1            3           0  PO-1, PO-2
+      Acme    Suite    2014         3           0  PO-1, PO-2
 
       Note: TI-1 ended maintenance on 1 seat of MA-1 part 2, paid until 2014-07-01
       Note: TI-1 ended maintenance on 3 seats of MA-1 part 1, paid until 2014-07-01
@@ -357,7 +323,7 @@ test "later records are noted whatever the filter, and a tie goes to the last" w
     2025-06-02 PO-3 purchase 1 Draw 4 for Acme
     2025-06-01 PO-2 purchase 2 Draw 4 for Beta
     """
-  with_history(history, () => {
+  with_files(Files { history }, () => {
     expect run_command("proof catalog history --on 2025-06-01 --holder Beta") == printed("""
       Proof of seats on 2025-06-01
 
@@ -370,27 +336,16 @@ test "later records are noted whatever the filter, and a tie goes to the last" w
   })
 }
 
-const draw_catalog = """
-  release Draw 1 2010-03-01
-  release Draw 2 2012-06-01
-  release Draw 3 2015-09-15
-  release Draw 4 2019-04-02
-  release Draw 5 2024-10-01
-  path Draw 1 to Draw 2
-
-  """
-
 test "a proof lists the versions that are gained only by downgrade" with scenarios {
   history = """
     2016-01-10 PO-1 purchase 5 Draw 3 for Acme
     2024-01-01 MA-1 maintain 5 of PO-1 until 2024-12-31
     """
-  with_history(history, () => {
-    write_file(
-      "catalog",
-      draw_catalog.replace("release Draw 3", "release Draw 2.5 2016-03-01 backport\nrelease Draw 3")
-        + "downgrade Draw 1 version",
-    )
+  catalog = usual_catalog.replace(
+    "release Draw 3",
+    "release Draw 2.5 2016-03-01 backport\nrelease Draw 3",
+  ) + "downgrade Draw 1 version"
+  with_files(Files { catalog, history }, () => {
     expect run_command("proof catalog history --on 2025-06-01") == printed("""
       Proof of seats on 2025-06-01
 
@@ -409,20 +364,12 @@ test "downgrade rights open no path" with scenarios {
     2016-01-10 PO-1 purchase 5 Draw 3 for Acme
     2025-01-10 UP-1 upgrade 5 of PO-1 to 5 Draw 5
     """
-  with_history(history, () => {
-    write_file("catalog", draw_catalog + "path Draw 1 to Draw 5\ndowngrade Draw any")
+  catalog = usual_catalog + "path Draw 1 to Draw 5\ndowngrade Draw any"
+  with_files(Files { catalog, history }, () => {
     expect run_command("seats catalog history --on 2025-06-01") == CommandResult {
       exit_code: 1,
       stderr: "history:2: UP-1 is refused: no path was open from PO-1 to Draw 5\n",
     }
-  })
-}
-
-fn with_installs(history: Str, installs_text: Str, scene: fn()) {
-  with_history(history, () => {
-    write_file("catalog", draw_catalog)
-    write_file("installs", installs_text)
-    scene()
   })
 }
 
@@ -431,9 +378,7 @@ const audit_command = "audit catalog history installs --on 2025-06-01"
 fn printed_short(lines: Str) -> CommandResult { CommandResult { ..printed(lines), exit_code: 4 } }
 
 test "an audit lists what covers each version, what's short and what's spare" with scenarios {
-  with_example(() => {
-    write_file("catalog", concat([catalog_bytes, "downgrade Draw any"]))
-    write_file("installs", installs_bytes)
+  with_files(Files { ..example, catalog: example.catalog + "downgrade Draw any" }, () => {
     expect run_command("{audit_command} --holder Acme --product Draw") == printed_short("""
       Audit on 2025-06-01: 40 installed, 2 short
 
@@ -457,11 +402,11 @@ test "a lower seat is kept for the installs that only it may run" with scenarios
     2016-01-10 PO-2 purchase 10 Draw 3 for Acme
     2019-01-01 MA-2 maintain 10 of PO-2 until 2019-12-31
     """
-  installs_text = """
+  installs = """
     12 Draw 3 for Acme
     8 Draw 1 for Acme
     """
-  with_installs(history, installs_text, () => {
+  with_files(Files { history, installs }, () => {
     expect run_command(audit_command) == printed("""
       Audit on 2025-06-01: 20 installed, 0 short
 
@@ -483,13 +428,13 @@ test "an audit downgrades only maintained seats, and covers the highest version 
     2025-01-01 MA-2 maintain 3 of PO-1 until 2025-05-31
     2019-05-01 PO-2 purchase 2 Draw 4 for Beta
     """
-  installs_text = """
+  installs = """
     6 Draw 3 for Acme
     1 Draw 2 for Acme
     7 Draw 4 for Acme
     """
-  with_installs(history, installs_text, () => {
-    write_file("catalog", draw_catalog + "downgrade Draw 1 version while maintained")
+  catalog = usual_catalog + "downgrade Draw 1 version while maintained"
+  with_files(Files { catalog, history, installs }, () => {
     expect run_command(audit_command) == printed_short("""
       Audit on 2025-06-01: 14 installed, 4 short
 
@@ -518,11 +463,11 @@ test "an audit cites pooled purchases, and ends with the notes" with scenarios {
     2013-01-10 PO-3 purchase 1500 Draw 2 for Acme
     2026-01-10 PO-4 purchase 9 Draw 1 for Acme
     """
-  installs_text = """
+  installs = """
     3 Draw 1 for Acme
     200 Draw 2 for Acme
     """
-  with_installs(history, installs_text, () => {
+  with_files(Files { history, installs }, () => {
     expect run_command(audit_command) == printed_short("""
       Audit on 2025-06-01: 203 installed, 2 short
 
@@ -546,11 +491,11 @@ test "an audit may be narrowed to a holder that has only installs" with scenario
   history = """
     2019-05-01 PO-1 purchase 10 Draw 4 for Acme
     """
-  installs_text = """
+  installs = """
     4 Draw 4 for Acme
     3000000000 Draw 4 for "Store #12"
     """
-  with_installs(history, installs_text, () => {
+  with_files(Files { history, installs }, () => {
     expect run_command("{audit_command} --holder \"Store #12\"") == printed_short("""
       Audit on 2025-06-01: 3,000,000,000 installed, 3,000,000,000 short
 
@@ -562,7 +507,8 @@ test "an audit may be narrowed to a holder that has only installs" with scenario
 const ten_seats = "2019-05-01 PO-1 purchase 10 Draw 4 for Acme"
 
 test "an install's line is refused whatever the filters" with scenarios {
-  with_installs(ten_seats, "1 Draw 4 for Beta\n4 Draw 4 for ACME\n", () => {
+  installs = "1 Draw 4 for Beta\n4 Draw 4 for ACME\n"
+  with_files(Files { history: ten_seats, installs }, () => {
     expect run_command("{audit_command} --holder Beta") == CommandResult {
       exit_code: 1,
       stderr: `installs:2: "ACME" differs only in case or spaces from "Acme"`
@@ -572,7 +518,8 @@ test "an install's line is refused whatever the filters" with scenarios {
 }
 
 test "an audit exits with 4 only if what it shows is short" with scenarios {
-  with_installs(ten_seats, "1 Draw 4 for Beta", () => {
+  installs = "1 Draw 4 for Beta"
+  with_files(Files { history: ten_seats, installs }, () => {
     expect run_command(audit_command).exit_code == 4
     expect run_command("{audit_command} --holder Acme") == printed("""
       Audit on 2025-06-01: 0 installed, 0 short
@@ -586,34 +533,13 @@ test "an audit exits with 4 only if what it shows is short" with scenarios {
   })
 }
 
-const suite_catalog = """
-  release Draw 3 2015-09-15
-  release Draw 4 2019-04-02
-  release Draw 5 2024-10-01
-  release Suite 2018 2018-01-15
-  release Suite 2022 2022-06-01
-  release Suite 2025 2025-02-03
-  path Draw 3 to Draw 4
-  path Draw 3 to Suite 2018 at 2:1
-  path Draw 4 to Suite 2022 at 2:1
-  reinstate Draw within 730 days
-
-  """
-
-fn with_suite(history: Str, scene: fn()) {
-  with_history(history, () => {
-    write_file("catalog", suite_catalog)
-    scene()
-  })
-}
-
 test "maintenance that ended the day before can't be kept" with scenarios {
   history = """
     2016-01-10 PO-1 purchase 10 Draw 3 for Acme
     2022-01-01 MA-1 maintain 10 of PO-1 until 2023-02-28
     2023-03-01 UP-1 upgrade 8 of MA-1 to 8 Draw 4 with maintenance
     """
-  with_suite(history, () => {
+  with_files(Files { history }, () => {
     expect run_command("seats catalog history --on 2025-06-01") == CommandResult {
       exit_code: 1,
       stderr: "history:3: UP-1 is refused: none of its base seats is covered that day,"
@@ -628,7 +554,7 @@ test "seats are listed as lapsed once the maintenance that they kept ends" with 
     2022-01-01 MA-1 maintain 10 of PO-1 until 2023-03-01
     2023-03-01 UP-1 upgrade 10 of MA-1 to 10 Draw 4 with maintenance
     """
-  with_suite(history, () => {
+  with_files(Files { history }, () => {
     expect run_command("options catalog history --on 2024-12-01") == printed("""
       Lapsed maintenance on 2024-12-01
 
@@ -647,7 +573,7 @@ test "an upgrade with maintenance gains what comes out afterwards" with scenario
     2022-01-01 MA-1 maintain 10 of PO-1 until 2026-12-31
     2023-03-01 UP-1 upgrade 8 of MA-1 to 8 Draw 4 with maintenance
     """
-  with_suite(history, () => {
+  with_files(Files { history }, () => {
     expect run_command("seats catalog history --on 2025-06-01") == printed("""
       Seats on 2025-06-01
 
@@ -664,10 +590,10 @@ test "an audit counts maintenance that was kept, until it's lapsed" with scenari
     2023-03-01 UP-1 upgrade 10 of MA-1 to 10 Draw 4 with maintenance
     2024-10-01 LA-1 lapse 3 of UP-1
     """
-  with_suite(history, () => {
-    write_file("catalog", suite_catalog + "downgrade Draw any while maintained")
-    write_file("installs", "5 Draw 5 for Acme\n3 Draw 3 for Acme\n")
-    expect run_command("audit catalog history installs --on 2025-06-01") == printed_short("""
+  catalog = usual_catalog + "downgrade Draw any while maintained"
+  installs = "5 Draw 5 for Acme\n3 Draw 3 for Acme\n"
+  with_files(Files { catalog, history, installs }, () => {
+    expect run_command(audit_command) == printed_short("""
       Audit on 2025-06-01: 8 installed, 1 short
 
       Acme, Draw 5: 5 installed, 0 short
@@ -691,7 +617,7 @@ test "maintenance that was kept can be kept again, transferred or ended" with sc
     2023-09-01 TI-2 trade-in 2 of UP-1 to 1 Suite 2022
     2024-01-15 TR-1 transfer 2 of UP-1 to Beta
     """
-  with_suite(history, () => {
+  with_files(Files { history }, () => {
     expect run_command("seats catalog history --on 2025-06-01") == printed("""
       Seats on 2025-06-01
 
@@ -712,7 +638,7 @@ test "a higher version is still given up when maintenance is kept" with scenario
     2022-01-01 MA-1 maintain 10 of PO-1 until 2026-12-31
     2025-01-15 UP-1 upgrade 8 of MA-1 to 8 Draw 4 with maintenance
     """
-  with_suite(history, () => {
+  with_files(Files { history }, () => {
     expect run_command("seats catalog history --on 2025-06-01") == printed("""
       Seats on 2025-06-01
 
@@ -730,9 +656,9 @@ test "a version that's kept isn't noted as given up, though a lower one may be" 
     2015-09-15 UP-1 upgrade 4 of MA-1 to 4 Draw 2 with maintenance
     2019-04-02 UP-2 upgrade 4 of MA-1 to 4 Draw 2 with maintenance
     """
-  with_history(history, () => {
-    expect run_command("seats catalog history --on 2025-06-01") == printed("""
-      Seats on 2025-06-01
+  with_files(Files { history }, () => {
+    expect run_command("seats catalog history --on 2024-06-01") == printed("""
+      Seats on 2024-06-01
 
       Holder  Product  Highest  Seats  Maintained  Purchases
       Acme    Draw     4            8           8  PO-1
@@ -749,7 +675,7 @@ test "paid days that a pool can't keep are noted" with scenarios {
     2022-01-01 MA-2 maintain 9 of PO-1 until 2023-12-31
     2023-03-01 UP-1 upgrade 1 of MA-1 and 9 of MA-2 to 10 Draw 4 with maintenance
     """
-  with_suite(history, () => {
+  with_files(Files { history }, () => {
     expect run_command("seats catalog history --on 2025-06-01") == printed("""
       Seats on 2025-06-01
 
@@ -767,7 +693,7 @@ test "a proof credits a version to the contract that was kept" with scenarios {
     2022-01-01 MA-1 maintain 10 of PO-1 until 2026-12-31
     2023-03-01 UP-1 upgrade 8 of MA-1 to 8 Draw 4 with maintenance
     """
-  with_suite(history, () => {
+  with_files(Files { history }, () => {
     expect run_command("proof catalog history --on 2025-06-01") == printed("""
       Proof of seats on 2025-06-01
 
@@ -794,7 +720,7 @@ test "a pooled trade-in keeps maintenance for another product" with scenarios {
     2022-01-01 MA-1 maintain 10 of PO-1 and 4 of PO-2 until 2026-12-31
     2023-03-01 TI-1 trade-in 14 of MA-1 to 7 Suite 2018 with maintenance
     """
-  with_suite(history, () => {
+  with_files(Files { history }, () => {
     expect run_command("proof catalog history --on 2025-06-01") == printed("""
       Proof of seats on 2025-06-01
 
@@ -817,7 +743,7 @@ test "a proof credits a pool's version to each contract that paid for it" with s
     2022-01-01 MA-2 maintain 1 of PO-1 until 2026-12-31
     2023-03-01 UP-1 upgrade 1 of MA-2 and 99 of MA-1 to 100 Draw 4 with maintenance
     """
-  with_suite(history, () => {
+  with_files(Files { history }, () => {
     expect run_command("proof catalog history --on 2025-06-01") == printed("""
       Proof of seats on 2025-06-01
 
@@ -843,8 +769,8 @@ test "a pool of pools credits what first paid for each base batch, once" with sc
     2021-06-01 TI-1 trade-in 6 of UP-1 and 2 of SA-9 to 4 Suite 2018 with maintenance
     2024-01-01 MA-3 maintain 4 of TI-1 until 2025-12-31
     """
-  with_suite(history, () => {
-    write_file("catalog", suite_catalog + "path Draw 4 to Suite 2018 at 2:1")
+  catalog = usual_catalog + "path Draw 4 to Suite 2018 at 2:1"
+  with_files(Files { catalog, history }, () => {
     expect run_command("proof catalog history --on 2025-06-01") == printed("""
       Proof of seats on 2025-06-01
 
@@ -884,8 +810,7 @@ test "stores whose seats were upgraded together each cite the purchase" with sce
     2025-01-02 V2 transfer 1 of UP to S2
     2025-01-02 V3 transfer 1 of UP to S3
     """
-  with_example(() => {
-    write_file("history", history)
+  with_files(Files { ..example, history }, () => {
     expect run_command("seats catalog history --on 2025-06-01") == printed("""
       Seats on 2025-06-01
 
@@ -905,7 +830,8 @@ const shared_contract = """
   """
 
 test "a sale of some of the seats that two holders share has to name a part" with scenarios {
-  with_suite(shared_contract + "2023-03-01 TR-1 transfer 4 of MA-1 to Buyer", () => {
+  history = shared_contract + "2023-03-01 TR-1 transfer 4 of MA-1 to Buyer"
+  with_files(Files { history }, () => {
     expect run_command("seats catalog history --on 2025-06-01") == CommandResult {
       exit_code: 1,
       stderr: "history:4: TR-1 is refused: it takes only some of the seats left in MA-1, which have"
@@ -921,7 +847,7 @@ test "a lapse of some of a contract for two products has to name a part" with sc
     2022-01-01 MA-1 maintain 10 of PO-1 and 5 of PO-2 until 2026-12-31
     2023-03-01 LA-1 lapse 10 of MA-1
     """
-  with_suite(history, () => {
+  with_files(Files { history }, () => {
     answer = run_command("options catalog history --on 2025-06-01")
     expect answer.exit_code == 1 and answer.stdout == ""
     expect answer.stderr.starts_with("history:4: LA-1 ") and answer.stderr.contains("name a part")
@@ -935,7 +861,7 @@ test "no part is needed to take all that remain, or some of one holder's" with s
     2025-03-01 LA-1 lapse 1 of MA-2
     2025-04-01 TR-2 transfer 11 of TR-1 to Rival
     """
-  with_suite(history, () => {
+  with_files(Files { history }, () => {
     expect run_command("seats catalog history --on 2025-06-01") == printed("""
       Seats on 2025-06-01
 
@@ -948,8 +874,8 @@ test "no part is needed to take all that remain, or some of one holder's" with s
 }
 
 // Changes one byte of the example, or cuts it off there.
-fn damaged(original: [u8], position: u16, new_byte: u8?) -> Text {
-  var input = copy original
+fn damaged(original: Str, position: u16, new_byte: u8?) -> Text {
+  var input = copy original.bytes
   index = Int(position) % input.size
   if new_byte is some(byte) { input[index] = byte } else { input.truncate(index) }
   input.utf8_lossy()
@@ -965,22 +891,16 @@ fn all_reports(catalog_text: Str, history_text: Str) -> Text {
 
 test "damaged input doesn't crash or hang the program" (position: u16, new_byte: u8?) {
   tasks.isolated(limits: tasks.Limits { cpu: :total(1s), memory: 1 << 28 }, () => {
-    _ = all_reports(
-      damaged(catalog_bytes, position, new_byte),
-      history_bytes.utf8_lossy(),
-    ) catch _ {}
-    _ = all_reports(
-      catalog_bytes.utf8_lossy(),
-      damaged(history_bytes, position, new_byte),
-    ) catch _ {}
+    _ = all_reports(damaged(example.catalog, position, new_byte), example.history) catch _ {}
+    _ = all_reports(example.catalog, damaged(example.history, position, new_byte)) catch _ {}
   })
 }
 
 test "a damaged file of installs doesn't crash or hang an audit" (position: u16, new_byte: u8?) {
-  vendors = catalog_file.parse(catalog_bytes.utf8_lossy() + "downgrade Draw any")
-  history = history_file.parse(history_bytes.utf8_lossy())
+  vendors = catalog_file.parse(example.catalog + "downgrade Draw any")
+  history = history_file.parse(example.history)
   owned = ledger.replay(vendors, history.records, 20_240)
-  text = damaged(installs_bytes, position, new_byte)
+  text = damaged(example.installs, position, new_byte)
   installed = installs_file.parse(text, owned, history.spellings) catch _ { return }
   expect reports.audit(owned, audits.of(owned, installed), Filter {}).starts_with("Audit on ")
 }
@@ -1029,8 +949,7 @@ test "the command reports the model's seats on any day, from a jumbled file" (se
     for story in random_stories(seed) {
       records = story.accepted()
       order = jumbled(edit rng, records)
-      write_file("catalog", model_files.catalog_text(story.world))
-      write_file("history", model_files.history_text(order.map(step => copy records[step])))
+      model_files.of(story.world, order.map(step => copy records[step])).write()
       day = rng.below(story.ledger.day + 10)
       answer = run_command("seats catalog history --on {days.text(day)}")
       expect answer.exit_code == 0
@@ -1052,8 +971,7 @@ test "every report ends with the model's notes, under any filter" (seed: u64) wi
     for story in model_notes.stories(seed) {
       records = story.accepted()
       in_file = jumbled(edit rng, records).map(step => copy records[step])
-      write_file("catalog", model_files.catalog_text(story.world))
-      write_file("history", model_files.history_text(in_file))
+      model_files.of(story.world, in_file).write()
       day = story.ledger.day + rng.between(-5, 10)
       seats = story.seats_on(day)
       for report in ["seats", "proof", "options"] {
@@ -1082,9 +1000,7 @@ test "an audit is the model's, on any day and under any filter" (seed: u64) with
     for story in model_notes.stories(seed) {
       day = story.ledger.day + rng.between(-5, 10)
       installed = model_audit.draw_installs(edit rng, story, day)
-      write_file("catalog", model_files.catalog_text(story.world))
-      write_file("history", model_files.history_text(story.accepted()))
-      write_file("installs", model_files.installs_text(story.world, installed))
+      model_files.of(story.world, story.accepted(), installed).write()
       var command = "audit catalog history installs --on {days.text(day)}", filter = Filter {}
       if rng.choice(installed) is some(one) {
         if rng.below(3) == 0 { filter.holder = one.holder }
@@ -1111,8 +1027,7 @@ test "the command refuses the lines that the model does, in a jumbled file" (see
     var rng = random.stream(seed, 1)
     for story in random_stories(seed) {
       order = jumbled(edit rng, story.records)
-      write_file("catalog", model_files.catalog_text(story.world))
-      write_file("history", model_files.history_text(order.map(step => copy story.records[step])))
+      model_files.of(story.world, order.map(step => copy story.records[step])).write()
       answer = run_command("seats catalog history")
       expect answer.exit_code == 1 and answer.stdout == ""
       expected = story.refused.map(step => {

@@ -1,12 +1,21 @@
 // Writes the model's catalogs and histories as a user would.
 import ./catalog { VersionName }
 import ./catalog_file
+import ./commands { Files }
 import ./days
 import ./history_file
 import ./model { random_stories }
 import ./model_audit { Installed }
 import ./records { Action, Record, Source }
 import ./worlds { World }
+
+pub fn of(world: World, records: [Record], installed: [Installed] = []) -> Files {
+  Files {
+    catalog: catalog_text(world),
+    history: history_text(records),
+    installs: installs_text(world, installed),
+  }
+}
 
 fn quoted(name: Str) -> Text {
   if name.has(' ') or name.has('\'') { "\"{name}\"" } else { name }
