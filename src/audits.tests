@@ -8,7 +8,7 @@ import ./installs_file
 import ./model { Story }
 import ./model_audit
 import ./model_files
-import ./samples { catalog_text, day }
+import ./samples { catalog_text, day, picked }
 
 fn audited(terms: Str, history_text: Str, installs_text: Str) -> Audit {
   history = history_file.parse(history_text)
@@ -16,8 +16,6 @@ fn audited(terms: Str, history_text: Str, installs_text: Str) -> Audit {
   owned = ledger.replay(vendors, history.records, day("2020-01-01"))
   of(owned, installs_file.parse(installs_text, owned, history.spellings))
 }
-
-fn picked(take pairs: List<(BatchId, Seats)>) -> Picks { Map.of_pairs(pairs) }
 
 test "a caller gets the sections and the spare seats as values" {
   found = audited(

@@ -50,11 +50,7 @@ test "each batch gains the versions that the model's seats do" (seed: u64) {
   for story in random_stories(seed) {
     for id, live in story.ledger.batches.live {
       if live == 0 { continue }
-      name = story.ledger.entitlement(id).name
-      seat = story.seats.first_where(seat => {
-        seat.record == name.record and seat.part == (name.part else 1)
-      }) else panic("the model has the same seats")
-
+      seat = story.seats_of(id).first() else panic("the model has the same seats")
       expect of(story.ledger, id).map(version => story.ledger.vendors.name(version))
         == seat.downgrades(story.world, story.ledger.day)
           .map(version => story.world.releases[version].name)

@@ -143,13 +143,10 @@ fn draw_pooling(edit rng: random.Rng, story: Story, day: Int) -> Action {
 
 // Returns the lines of a proof that credit maintenance, as the model expects them.
 fn model_credits(story: Story) -> List<Text> {
-  ids = story.accepted().map(record => copy record.id)
+  ids = story.accepted_ids()
   var lines = List<Text>()
   for id in holdings.list(story.ledger).flat_map(holding => copy holding.batches) {
-    name = story.ledger.entitlement(id).name
-    seat = story.seats.first_where(
-      one => one.record == name.record and one.part == (name.part else 1)
-    ) else panic("the model has each live batch")
+    seat = story.seats_of(id).first() else panic("the model has each live batch")
     for version in seat.versions(story.world, story.ledger.day) {
       if version == seat.license { continue }
       release = story.world.releases[version]

@@ -1,6 +1,6 @@
 import ./catalog_file
 import ./history_file
-import ./model_notes
+import ./model { stories_with_conversions }
 import ./samples { replayed }
 
 const bought = "2010-02-01 A purchase 10 Draw 1 for Acme\n"
@@ -281,7 +281,7 @@ fn refusal(edit ledger: Ledger, take record: Record, keeps_maintenance: Bool) ->
 }
 
 test "keeping maintenance changes nothing else about a conversion" (seed: u64) {
-  story = model_notes.stories(seed)[each(0, 1)]
+  story = stories_with_conversions(seed)[each(0, 1)]
   var ledger = Ledger.new(story.world.catalog(), story.ledger.day)
   for record in story.records {
     if record.action is :convert(_, _) {

@@ -3,8 +3,8 @@ import random
 import tasks
 import server/scenarios { CommandResult, run_command, start_command, write_file }
 import ./commands { Files, draw_releases, example, printed, usual_catalog, with_files }
-import ./days { Day }
-import ./model { Story, random_stories }
+import ./days
+import ./model { random_stories, stories_with_conversions }
 import ./model_audit
 import ./model_files
 import ./model_notes
@@ -916,32 +916,6 @@ fn jumbled(edit rng: random.Rng, records: [Record]) -> List<Int> {
   order
 }
 
-// Returns the rows that the model expects in the report of seats, with one space between words.
-fn model_rows(story: Story, day: Day) -> List<Text> {
-  world = story.world
-  groups = story.seats_on(day).group_by(seat => {
-    (seat.holder, world.releases[seat.license].name.product, -seat.highest(world, day))
-  })
-
-  ids = story.accepted().map(record => copy record.id)
-  groups.keys().sorted().map(key => {
-    seats = groups[key]
-    maintained = seats.count(seat => seat.covered.has(day))
-    purchases = ids.filter(id => seats.any(seat => seat.purchases.has(id))).join(", ")
-    "{key.0} {world.releases[-key.2].name} {seats.size} {maintained} {purchases}"
-  })
-}
-
-// Returns the lines that the model expects after the body of any report.
-fn model_ending(story: Story, day: Day, filter: Filter) -> List<Text> {
-  var notes = model_notes.of_conversions(story, day)
-    .filter(note => filter.holder is none or filter.holder == note.holder)
-    .filter(note => filter.product is not some(product) or note.products.has(product))
-    .map(note => copy note.text)
-  if model_notes.of_later_records(story, day) is some(note) { notes.push(note) }
-  if notes.is_empty() { [] } else { [""] + notes }
-}
-
 test "the command reports the model's seats on any day, from a jumbled file" (seed: u64)
     with scenarios {
   scenarios.run(main, autostart: false, () => {
@@ -954,8 +928,8 @@ test "the command reports the model's seats on any day, from a jumbled file" (se
       answer = run_command("seats catalog history --on {days.text(day)}")
       expect answer.exit_code == 0
       rows = answer.stdout.lines().map(line => line.words().list().join(" "))
-      expected = model_rows(story, day)
-      ending = model_ending(story, day, Filter {})
+      expected = story.seat_rows(day)
+      ending = model_notes.ending(story, day, Filter {})
       if expected.is_empty() {
         expect rows == ["No seats on {days.text(day)}"] + ending
       } else {
@@ -968,7 +942,7 @@ test "the command reports the model's seats on any day, from a jumbled file" (se
 test "every report ends with the model's notes, under any filter" (seed: u64) with scenarios {
   scenarios.run(main, autostart: false, () => {
     var rng = random.stream(seed, 1)
-    for story in model_notes.stories(seed) {
+    for story in stories_with_conversions(seed) {
       records = story.accepted()
       in_file = jumbled(edit rng, records).map(step => copy records[step])
       model_files.of(story.world, in_file).write()
@@ -988,7 +962,7 @@ test "every report ends with the model's notes, under any filter" (seed: u64) wi
         rows = answer.stdout.lines().map(line => "{line}")
         body_end = rows.find_last_where(row => row != "" and not row.starts_with("Note: "))
           else panic("a report has a title")
-        expect rows[body_end + 1..] == model_ending(story, day, filter)
+        expect rows[body_end + 1..] == model_notes.ending(story, day, filter)
       }
     }
   })
@@ -997,7 +971,7 @@ test "every report ends with the model's notes, under any filter" (seed: u64) wi
 test "an audit is the model's, on any day and under any filter" (seed: u64) with scenarios {
   scenarios.run(main, autostart: false, () => {
     var rng = random.stream(seed, 1)
-    for story in model_notes.stories(seed) {
+    for story in stories_with_conversions(seed) {
       day = story.ledger.day + rng.between(-5, 10)
       installed = model_audit.draw_installs(edit rng, story, day)
       model_files.of(story.world, story.accepted(), installed).write()
@@ -1012,7 +986,7 @@ test "an audit is the model's, on any day and under any filter" (seed: u64) with
       answer = run_command(command)
       expect answer.stderr == ""
       rows = answer.stdout.lines().map(line => "{line}")
-      ending = model_ending(story, day, filter)
+      ending = model_notes.ending(story, day, filter)
       expect rows.last_items(ending.size) == ending
       body = rows[..rows.size - ending.size]
       is_short = model_audit.expect_audit(body, story, installed, day, filter)

@@ -1,7 +1,7 @@
 // Compares the ledger with a slow model that follows each seat by itself, and keeps a set of the
 // days that it's covered. The model has no batches, and shares none of the ledger's rules.
 import random
-import ./batches { Ratio }
+import ./batches { BatchId, Ratio }
 import ./days { Day }
 import ./holdings
 import ./ledger { Ledger }
@@ -236,6 +236,39 @@ pub fn random_stories(seed: u64) -> List<Story> {
   [fixed, play(world, edit rng)]
 }
 
+// Few random conversions take seats that were ever covered, so these stories end with some that do.
+pub fn stories_with_conversions(seed: u64) -> List<Story> {
+  var rng = random.stream(seed, 2), all = random_stories(seed)
+  for edit story in all {
+    for step in 0..40 {
+      action = draw_conversion(story, edit rng) else continue
+      record = Record { day: story.ledger.day, id: "C{step}", action }
+      story.seats = after(story.world, story.seats, record) else continue
+      story.ledger.apply(record)
+      story.records.push(record)
+    }
+  }
+
+  all
+}
+
+fn draw_conversion(story: Story, edit rng: random.Rng) -> Action? {
+  route = try rng.choice(story.world.routes)
+  var eligible = story.seats.filter(seat => {
+    not seat.covered.is_empty() and seat.may_run(story.world, route.from, story.ledger.day)
+  })
+
+  // Those that keep maintenance take larger pools, which are likelier to end on different days.
+  keeps_maintenance = rng.below(2) == 0
+  if keeps_maintenance { eligible.retain(seat => seat.covered.has(story.ledger.day)) }
+  blocks = if keeps_maintenance { max(eligible.size / route.ratio.takes, 1) } else { 1 }
+  base = rng.sample(eligible, blocks * route.ratio.takes)
+    .map(seat => Source { seats: 1, from: BatchName { record: seat.record, part: seat.part } })
+  version = story.world.releases[route.to].name
+  seats = blocks * route.ratio.gives
+  :convert(try Sources.of(base), Conversion { kind: :upgrade, seats, version, keeps_maintenance })
+}
+
 // Plays a random history into a ledger and into the model, which have to refuse the same records.
 fn play(world: World, edit rng: random.Rng) -> Story {
   last_day = 10 + rng.below(30)
@@ -258,7 +291,7 @@ fn play(world: World, edit rng: random.Rng) -> Story {
     story.records.push(record)
   }
 
-  expect_same_holdings(world, story.ledger, story.seats)
+  expect_same_holdings(story)
   story
 }
 
@@ -270,6 +303,8 @@ pub fn Story.accepted(self) -> List<Record> {
 
   accepted
 }
+
+pub fn Story.accepted_ids(self) -> List<Text> { @accepted().map(record => copy record.id) }
 
 // Returns the model's seats at the end of any day.
 pub fn Story.seats_on(self, day: Day) -> List<Seat> {
@@ -283,8 +318,31 @@ pub fn Story.seats_on(self, day: Day) -> List<Seat> {
   seats
 }
 
-fn expect_same_holdings(world: World, ledger: Ledger, seats: [Seat]) {
-  expected = seats.group_by(seat => {
+// Returns the model's seats that go by the same name as one of the ledger's batches.
+pub fn Story.seats_of(self, id: BatchId) -> List<Seat> {
+  name = @ledger.entitlement(id).name
+  @seats.filter(seat => seat.record == name.record and seat.part == (name.part else 1))
+}
+
+// Returns the rows that the model expects in the report of seats, with one space between words.
+pub fn Story.seat_rows(self, day: Day) -> List<Text> {
+  groups = @seats_on(day).group_by(seat => {
+    (seat.holder, @world.releases[seat.license].name.product, -seat.highest(@world, day))
+  })
+
+  ids = @accepted_ids()
+  groups.keys().sorted().map(key => {
+    seats = groups[key]
+    maintained = seats.count(seat => seat.covered.has(day))
+    purchases = ids.filter(id => seats.any(seat => seat.purchases.has(id))).join(", ")
+    "{key.0} {@world.releases[-key.2].name} {seats.size} {maintained} {purchases}"
+  })
+}
+
+fn expect_same_holdings(story: Story) {
+  world = story.world
+  ledger = story.ledger
+  expected = story.seats.group_by(seat => {
     (seat.holder, world.releases[seat.highest(world, ledger.day)].name)
   })
 
@@ -299,8 +357,7 @@ fn expect_same_holdings(world: World, ledger: Ledger, seats: [Seat]) {
 
   // The highest version can hide a lower one that's missing, or one that shouldn't be there.
   for id, live in ledger.batches.live {
-    name = ledger.entitlement(id).name
-    same = seats.filter(seat => seat.record == name.record and seat.part == (name.part else 1))
+    same = story.seats_of(id)
     expect live == same.size
     if same.first() is some(seat) {
       expect ledger.versions(id).map(version => ledger.vendors.name(version))
@@ -340,4 +397,25 @@ test "the random catalogs get seats converted at 4:2, and reinstated with no dea
 
   expect unreduced >= 10
   expect any_time >= 10
+}
+
+test "the random histories keep maintenance from uneven pools, and gain versions by it" {
+  var uneven = 0, gained = 0
+  for seed in 0..50 {
+    for story in stories_with_conversions(u64(seed)) {
+      ledger = story.ledger
+      for id, batch in ledger.batches.all {
+        if not (ledger.record(id).action is :convert(_, made) and made.keeps_maintenance) {
+          continue
+        }
+
+        ends = batch.taken.map((source, _) => ledger.entitlement(source).rights.coverage.last_day())
+        if ends.any(end => end != ends[0]) { uneven += 1 }
+        if ledger.versions(id).size > 1 { gained += 1 }
+      }
+    }
+  }
+
+  expect uneven >= 10
+  expect gained >= 10
 }

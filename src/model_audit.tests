@@ -70,7 +70,7 @@ data Lot { name: Text, seat: Seat, spare: Int, used: Int }
 // Returns the installs that are covered, and the lots in the order that reports list them.
 fn pair(story: Story, installed: [Installed], day: Day) -> (List<Installed>, List<Lot>) {
   world = story.world
-  ids = story.accepted().map(record => copy record.id)
+  ids = story.accepted_ids()
   seats = story.seats_on(day)
     .sorted_by(seat => (seat.highest(world, day), ids.find(seat.record) else 0, seat.part))
   copies = installed.sorted_by(one => -one.version)
@@ -155,7 +155,7 @@ fn is_shown(filter: Filter, world: World, holder: Text, version: Int) -> Bool {
 
 fn citation(story: Story, lot: Lot, one: Installed, day: Day) -> Text {
   how = if lot.seat.may_run(story.world, one.version, day) { "" } else { " by downgrade" }
-  bought = story.accepted().map(record => copy record.id).filter(id => lot.seat.purchases.has(id))
+  bought = story.accepted_ids().filter(id => lot.seat.purchases.has(id))
   "of {lot.name}{how}, from {bought.join(", ")}"
 }
 

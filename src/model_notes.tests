@@ -1,14 +1,24 @@
 // The notes that the model expects, which it finds by looking at each seat that a conversion took.
-import random
 import ./days { Day }
-import ./model { Seat, Story, after, random_stories, remove_seats }
-import ./records { Action, BatchName, Conversion, Record, Source, Sources }
+import ./model { Seat, Story, after, remove_seats, stories_with_conversions }
+import ./records { Record }
+import ./reports { Filter }
 import ./worlds { World }
 
 // `holder` and `products` are the filters that keep the note.
-pub data Note { text: Text, holder: Text, products: List<Text> }
+data Note { text: Text, holder: Text, products: List<Text> }
 
-pub fn of_conversions(story: Story, day: Day) -> List<Note> {
+// Returns the lines that the model expects after the body of any report.
+pub fn ending(story: Story, day: Day, filter: Filter) -> List<Text> {
+  var notes = of_conversions(story, day)
+    .filter(note => filter.holder is none or filter.holder == note.holder)
+    .filter(note => filter.product is not some(product) or note.products.has(product))
+    .map(note => copy note.text)
+  if of_later_records(story, day) is some(note) { notes.push(note) }
+  if notes.is_empty() { [] } else { [""] + notes }
+}
+
+fn of_conversions(story: Story, day: Day) -> List<Note> {
   var seats = List<Seat>(), notes = List<Note>(), records_with_parts = Set<Text>()
   for record in story.accepted().filter(record => record.day <= day) {
     next = after(story.world, seats, record) else panic("it was accepted")
@@ -52,7 +62,7 @@ fn of_batch(world: World, record: Record, made: Seat, name: Str, base: [Seat]) -
 }
 
 // A story's records are in order of date, and those of one day in the file's order.
-pub fn of_later_records(story: Story, day: Day) -> Text? {
+fn of_later_records(story: Story, day: Day) -> Text? {
   later = story.accepted().filter(record => record.day > day)
   latest = try later.last()
   count: Text = if later.size == 1 { "1 record" } else { "{later.size} records" }
@@ -60,68 +70,16 @@ pub fn of_later_records(story: Story, day: Day) -> Text? {
     + " the latest is {latest.id}, dated {days.text(latest.day)}"
 }
 
-// Few random conversions take seats that were ever covered, so these stories end with some that do.
-pub fn stories(seed: u64) -> List<Story> {
-  var rng = random.stream(seed, 2), all = random_stories(seed)
-  for edit story in all {
-    for step in 0..40 {
-      action = draw_conversion(story, edit rng) else continue
-      record = Record { day: story.ledger.day, id: "C{step}", action }
-      story.seats = after(story.world, story.seats, record) else continue
-      story.ledger.apply(record)
-      story.records.push(record)
-    }
-  }
-
-  all
-}
-
-fn draw_conversion(story: Story, edit rng: random.Rng) -> Action? {
-  route = try rng.choice(story.world.routes)
-  var eligible = story.seats.filter(seat => {
-    not seat.covered.is_empty() and seat.may_run(story.world, route.from, story.ledger.day)
-  })
-
-  // Those that keep maintenance take larger pools, which are likelier to end on different days.
-  keeps_maintenance = rng.below(2) == 0
-  if keeps_maintenance { eligible.retain(seat => seat.covered.has(story.ledger.day)) }
-  blocks = if keeps_maintenance { max(eligible.size / route.ratio.takes, 1) } else { 1 }
-  base = rng.sample(eligible, blocks * route.ratio.takes)
-    .map(seat => Source { seats: 1, from: BatchName { record: seat.record, part: seat.part } })
-  version = story.world.releases[route.to].name
-  seats = blocks * route.ratio.gives
-  :convert(try Sources.of(base), Conversion { kind: :upgrade, seats, version, keeps_maintenance })
-}
-
 test "the random histories get every kind of note on a conversion" {
   var notes = List<Note>()
   for seed in 0..50 {
-    for story in stories(u64(seed)) { notes += of_conversions(story, story.ledger.day) }
+    for story in stories_with_conversions(u64(seed)) {
+      notes += of_conversions(story, story.ledger.day)
+    }
   }
 
   expect notes.count(note => note.text.contains("ended maintenance")) >= 10
   expect notes.count(note => note.text.contains(" part ")) >= 10
   expect notes.count(note => note.products[0] != note.products[1]) >= 10
   expect notes.count(note => note.text.contains("gave up")) >= 10
-}
-
-test "the random histories keep maintenance from uneven pools, and gain versions by it" {
-  var uneven = 0, gained = 0
-  for seed in 0..50 {
-    for story in stories(u64(seed)) {
-      ledger = story.ledger
-      for id, batch in ledger.batches.all {
-        if not (ledger.record(id).action is :convert(_, made) and made.keeps_maintenance) {
-          continue
-        }
-
-        ends = batch.taken.map((source, _) => ledger.entitlement(source).rights.coverage.last_day())
-        if ends.any(end => end != ends[0]) { uneven += 1 }
-        if ledger.versions(id).size > 1 { gained += 1 }
-      }
-    }
-  }
-
-  expect uneven >= 10
-  expect gained >= 10
 }

@@ -1,8 +1,8 @@
 import random
+import ./samples { picked }
 
 fn pool(seats: Int, highest: Int, choices: [Int]) -> Pool { Pool { seats, highest, choices } }
 fn need(count: Seats, rank: Int) -> Need { Need { count, rank } }
-fn picked(take pairs: List<(Int, Seats)>) -> Picks { Map.of_pairs(pairs) }
 
 test "the highest version is covered first, wherever it's listed" {
   expect best([pool(3, 5, [0, 1])], [need(2, 1), need(2, 5)]).covered_by

@@ -1,6 +1,6 @@
 import random
 import ./catalog { Version }
-import ./model_notes
+import ./model { stories_with_conversions }
 import ./samples { replayed }
 
 test "a pool of pools cites each purchase once, from the oldest" {
@@ -18,7 +18,7 @@ test "a pool of pools cites each purchase once, from the oldest" {
 
 test "any batches cite what a row of seats would for each" (seed: u64) {
   var rng = random.stream(seed, 1)
-  for story in model_notes.stories(seed) {
+  for story in stories_with_conversions(seed) {
     owned = story.ledger
     all = List.filled_by(owned.batches.all.size, id => id)
     ids = rng.sample(all, rng.between(0, all.size))
@@ -31,7 +31,7 @@ test "any batches cite what a row of seats would for each" (seed: u64) {
 
 test "any rows, however many, cite together what each would by itself" (seed: u64) {
   var rng = random.stream(seed, 1)
-  for story in model_notes.stories(seed) {
+  for story in stories_with_conversions(seed) {
     owned = story.ledger
     all = List.filled_by(owned.batches.all.size, id => id)
     rows = List.filled_by(rng.below(200), _ => Holding {

@@ -1,4 +1,5 @@
 // A catalog and helpers that several modules' tests share.
+import ./batches { BatchId, Picks, Seats }
 import ./catalog_file
 import ./days { Day }
 import ./history_file
@@ -24,3 +25,5 @@ pub fn day(date: Str) -> Day { days.parse(date) else panic("{date} isn't a date"
 pub fn replayed(history: Str, on: Str = "2020-01-01") -> Ledger {
   ledger.replay(catalog_file.parse(catalog_text), history_file.parse(history).records, day(on))
 }
+
+pub fn picked(take pairs: List<(BatchId, Seats)>) -> Picks { Map.of_pairs(pairs) }
