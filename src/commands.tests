@@ -44,8 +44,10 @@ pub fn Files.write(self) {
   write_file("installs", @installs)
 }
 
+pub fn with_machine(scene: fn()) { scenarios.run(main.main, autostart: false, () => scene()) }
+
 pub fn with_files(files: Files, scene: fn()) {
-  scenarios.run(main.main, autostart: false, () => {
+  with_machine(() => {
     files.write()
     scene()
   })

@@ -2,112 +2,12 @@
 import random
 import tasks
 import server/scenarios { CommandResult, run_command, start_command, write_file }
-import ./commands { Files, draw_releases, example, printed, usual_catalog, with_files }
+import ./commands { Files, example, printed, usual_catalog, with_files, with_machine }
 import ./days
 import ./model { random_stories, stories_with_conversions }
 import ./model_audit
-import ./model_files
+import ./model_files { jumbled }
 import ./model_notes
-import ./records { Record }
-
-test "seats are counted by highest version" with scenarios {
-  with_files(example, () => {
-    expect run_command("seats catalog history --on 2025-06-01") == printed("""
-      Seats on 2025-06-01
-
-      Holder     Product       Highest  Seats  Maintained  Purchases
-      Acme       Draw          5           30          30  PO-1
-      Acme       Draw          4           25           0  PO-1
-      Acme       Draw          3           15           0  PO-1
-      Acme       Studio Suite  2018        15           0  PO-1, PO-2
-      Acme Labs  Draw          1           20           0  PO-1
-      """)
-    expect run_command("seats catalog history --on 2010-01-01") == printed("""
-      No seats on 2010-01-01
-
-      Note: left out 8 records dated after 2010-01-01; the latest is RE-1, dated 2025-01-06
-      """)
-  })
-}
-
-test "a proof lists the versions and the documents behind them" with scenarios {
-  with_files(example, () => {
-    expect run_command("proof catalog history --on 2019-05-01 --holder Acme").stdout.contains("""
-      MA-2: Acme holds 55 seats of Draw 4
-        May run Draw 2, licensed by UP-1
-        May run Draw 3, released on 2015-09-15 under MA-1
-        May run Draw 4, released on 2019-04-02 under MA-2
-        2010-04-01  PO-1         purchase 100 seats of Draw 1 for Acme
-        2012-07-01  UP-1         upgrade 80 of PO-1 (as Draw 1) to 80 seats of Draw 2 at 1:1
-        2014-01-01  MA-1 part 1  maintain 80 of UP-1 until 2018-12-31
-        2019-01-01  MA-2         maintain 55 of MA-1 part 1 until 2024-06-30
-
-      """)
-    expect run_command(`proof catalog history --on 2025-06-01 --holder "Acme Labs"`) == printed("""
-      Proof of seats on 2025-06-01
-
-      TR-1: Acme Labs holds 20 seats of Draw 1
-        May run Draw 1, licensed by PO-1
-        2010-04-01  PO-1  purchase 100 seats of Draw 1 for Acme
-        2021-03-01  TR-1  transfer 20 of PO-1 to Acme Labs
-      """)
-  })
-}
-
-test "a proof words a lapse, a reinstatement and a pooled trade-in" with scenarios {
-  history = """
-    2013-01-01 A purchase 3 Draw 2 for Acme
-    2014-01-01 M maintain 3 of A until 2019-12-31
-    2015-01-01 L lapse 3 of M
-    2016-01-01 R reinstate 3 of L until 2019-12-31
-    2016-02-01 B purchase 1 Draw 3 for Acme
-    2020-01-01 T trade-in 3 of R and 1 of B to 2 "Studio Suite" 2018
-    """
-  with_files(Files { ..example, history }, () => {
-    expect run_command("proof catalog history --on 2020-01-01") == printed("""
-      Proof of seats on 2020-01-01
-
-      T: Acme holds 2 seats of Studio Suite 2018
-        May run Studio Suite 2018, licensed by T
-        2013-01-01  A  purchase 3 seats of Draw 2 for Acme
-        2014-01-01  M  maintain 3 of A until 2019-12-31
-        2015-01-01  L  lapse 3 of M
-        2016-01-01  R  reinstate 3 of L until 2019-12-31
-        2016-02-01  B  purchase 1 seat of Draw 3 for Acme
-        2020-01-01  T  trade-in 3 of R (as Draw 3) and 1 of B (as Draw 3) to 2 seats of Studio Suite 2018 at 2:1
-      """)
-  })
-}
-
-test "lapsed seats are listed with their options" with scenarios {
-  with_files(example, () => {
-    expect run_command("options catalog history --on 2025-06-01") == printed("""
-      Lapsed maintenance on 2025-06-01
-
-      MA-2: Acme holds 25 seats of Draw 4, not covered since 2024-07-01
-        - Reinstate by 2026-07-01: pay for a gap of 335 days so far, and get Draw 5
-        - Upgrade: turn 24 seats into 18 of Draw 5 at 4:3 (1 left over), then start a contract
-        - Upgrade: turn 25 seats into 25 of Draw 5 at 1:1, then start a contract
-        - Trade in: turn 24 seats into 8 of Studio Suite 2025 at 3:1 (1 left over), then start a contract
-        - Buy: 25 new seats of Draw 5, then start a contract
-        - Start a new contract: get only what's released from then on
-
-      MA-1 part 1: Acme holds 15 seats of Draw 3, not covered since 2019-01-01
-        The last day to pay for the gap was 2020-12-31
-        - Upgrade: turn 12 seats into 9 of Draw 5 at 4:3 (3 left over), then start a contract
-        - Buy: 15 new seats of Draw 5, then start a contract
-        - Start a new contract: get only what's released from then on
-      """)
-    expect run_command("options catalog history --on 2018-12-31") == printed("""
-      No lapsed maintenance on 2018-12-31
-
-      Note: left out 4 records dated after 2018-12-31; the latest is RE-1, dated 2025-01-06
-      """)
-    early = run_command("options catalog history --on 2019-01-02").stdout
-    expect early.contains("a gap of 1 day so far, and get no higher version yet")
-    expect early.contains("Trade in by 2020-12-31: turn 44 seats into 22 of Studio Suite 2018")
-  })
-}
 
 test "a report can be narrowed, but not to a name that nobody has" with scenarios {
   with_files(example, () => {
@@ -206,24 +106,6 @@ test "a store's number isn't taken for a comment" with scenarios {
       exit_code: 1,
       stderr: "history:2: a word begins with #: put the name in quotes, or a space after the #\n",
     }
-  })
-}
-
-test "stores in quotes are kept apart, among comments" with scenarios {
-  history = """
-    #stores
-      #2013
-    2013-01-10 PO#1 purchase 5 Draw 2 for "Store #12" # see #4
-    2013-01-10 PO#2 purchase 7 Draw 2 for "Store #13" #
-    """
-  with_files(Files { history }, () => {
-    expect run_command("seats catalog history --on 2025-06-01") == printed("""
-      Seats on 2025-06-01
-
-      Holder     Product  Highest  Seats  Maintained  Purchases
-      Store #12  Draw     2            5           0  PO#1
-      Store #13  Draw     2            7           0  PO#2
-      """)
   })
 }
 
@@ -332,29 +214,6 @@ test "later records are noted whatever the filter, and a tie goes to the last" w
         2025-06-01  PO-2  purchase 2 seats of Draw 4 for Beta
 
       Note: left out 3 records dated after 2025-06-01; the latest is TR-1, dated 2026-03-01
-      """)
-  })
-}
-
-test "a proof lists the versions that are gained only by downgrade" with scenarios {
-  history = """
-    2016-01-10 PO-1 purchase 5 Draw 3 for Acme
-    2024-01-01 MA-1 maintain 5 of PO-1 until 2024-12-31
-    """
-  catalog = usual_catalog.replace(
-    "release Draw 3",
-    "release Draw 2.5 2016-03-01 backport\nrelease Draw 3",
-  ) + "downgrade Draw 1 version"
-  with_files(Files { catalog, history }, () => {
-    expect run_command("proof catalog history --on 2025-06-01") == printed("""
-      Proof of seats on 2025-06-01
-
-      MA-1: Acme holds 5 seats of Draw 5
-        May run Draw 3, licensed by PO-1
-        May run Draw 5, released on 2024-10-01 under MA-1
-        May downgrade to Draw 2, Draw 4
-        2016-01-10  PO-1  purchase 5 seats of Draw 3 for Acme
-        2024-01-01  MA-1  maintain 5 of PO-1 until 2024-12-31
       """)
   })
 }
@@ -548,41 +407,6 @@ test "maintenance that ended the day before can't be kept" with scenarios {
   })
 }
 
-test "seats are listed as lapsed once the maintenance that they kept ends" with scenarios {
-  history = """
-    2016-01-10 PO-1 purchase 10 Draw 3 for Acme
-    2022-01-01 MA-1 maintain 10 of PO-1 until 2023-03-01
-    2023-03-01 UP-1 upgrade 10 of MA-1 to 10 Draw 4 with maintenance
-    """
-  with_files(Files { history }, () => {
-    expect run_command("options catalog history --on 2024-12-01") == printed("""
-      Lapsed maintenance on 2024-12-01
-
-      UP-1: Acme holds 10 seats of Draw 4, not covered since 2023-03-02
-        - Reinstate by 2025-03-01: pay for a gap of 640 days so far, and get Draw 5
-        - Trade in: turn 10 seats into 5 of Suite 2022 at 2:1, then start a contract
-        - Buy: 10 new seats of Draw 5, then start a contract
-        - Start a new contract: get only what's released from then on
-      """)
-  })
-}
-
-test "an upgrade with maintenance gains what comes out afterwards" with scenarios {
-  history = """
-    2016-01-10 PO-1 purchase 10 Draw 3 for Acme
-    2022-01-01 MA-1 maintain 10 of PO-1 until 2026-12-31
-    2023-03-01 UP-1 upgrade 8 of MA-1 to 8 Draw 4 with maintenance
-    """
-  with_files(Files { history }, () => {
-    expect run_command("seats catalog history --on 2025-06-01") == printed("""
-      Seats on 2025-06-01
-
-      Holder  Product  Highest  Seats  Maintained  Purchases
-      Acme    Draw     5           10          10  PO-1
-      """)
-  })
-}
-
 test "an audit counts maintenance that was kept, until it's lapsed" with scenarios {
   history = """
     2016-01-10 PO-1 purchase 10 Draw 3 for Acme
@@ -604,30 +428,6 @@ test "an audit counts maintenance that was kept, until it's lapsed" with scenari
 
       Spare seats
         Acme, Draw 4: 3 of LA-1
-      """)
-  })
-}
-
-test "maintenance that was kept can be kept again, transferred or ended" with scenarios {
-  history = """
-    2016-01-10 PO-1 purchase 10 Draw 3 for Acme
-    2022-01-01 MA-1 maintain 10 of PO-1 until 2026-12-31
-    2023-03-01 UP-1 upgrade 8 of MA-1 to 8 Draw 4 with maintenance
-    2023-09-01 TI-1 trade-in 4 of UP-1 to 2 Suite 2022 with maintenance
-    2023-09-01 TI-2 trade-in 2 of UP-1 to 1 Suite 2022
-    2024-01-15 TR-1 transfer 2 of UP-1 to Beta
-    """
-  with_files(Files { history }, () => {
-    expect run_command("seats catalog history --on 2025-06-01") == printed("""
-      Seats on 2025-06-01
-
-      Holder  Product  Highest  Seats  Maintained  Purchases
-      Acme    Draw     5            2           2  PO-1
-      Acme    Suite    2025         2           2  PO-1
-      Acme    Suite    2022         1           0  PO-1
-      Beta    Draw     5            2           2  PO-1
-
-      Note: TI-2 ended maintenance on 2 seats of UP-1, paid until 2026-12-31
       """)
   })
 }
@@ -683,141 +483,6 @@ test "paid days that a pool can't keep are noted" with scenarios {
       Acme    Draw     4           10           0  PO-1
 
       Note: UP-1 ended maintenance on 1 seat of MA-1, paid until 2026-12-31
-      """)
-  })
-}
-
-test "a proof credits a version to the contract that was kept" with scenarios {
-  history = """
-    2016-01-10 PO-1 purchase 10 Draw 3 for Acme
-    2022-01-01 MA-1 maintain 10 of PO-1 until 2026-12-31
-    2023-03-01 UP-1 upgrade 8 of MA-1 to 8 Draw 4 with maintenance
-    """
-  with_files(Files { history }, () => {
-    expect run_command("proof catalog history --on 2025-06-01") == printed("""
-      Proof of seats on 2025-06-01
-
-      MA-1: Acme holds 2 seats of Draw 5
-        May run Draw 3, licensed by PO-1
-        May run Draw 5, released on 2024-10-01 under MA-1
-        2016-01-10  PO-1  purchase 10 seats of Draw 3 for Acme
-        2022-01-01  MA-1  maintain 10 of PO-1 until 2026-12-31
-
-      UP-1: Acme holds 8 seats of Draw 5
-        May run Draw 4, licensed by UP-1
-        May run Draw 5, released on 2024-10-01 under MA-1
-        2016-01-10  PO-1  purchase 10 seats of Draw 3 for Acme
-        2022-01-01  MA-1  maintain 10 of PO-1 until 2026-12-31
-        2023-03-01  UP-1  upgrade 8 of MA-1 (as Draw 3) to 8 seats of Draw 4 at 1:1, with maintenance until 2026-12-31
-      """)
-  })
-}
-
-test "a pooled trade-in keeps maintenance for another product" with scenarios {
-  history = """
-    2016-01-10 PO-1 purchase 10 Draw 3 for Acme
-    2017-05-02 PO-2 purchase 4 Draw 3 for Acme
-    2022-01-01 MA-1 maintain 10 of PO-1 and 4 of PO-2 until 2026-12-31
-    2023-03-01 TI-1 trade-in 14 of MA-1 to 7 Suite 2018 with maintenance
-    """
-  with_files(Files { history }, () => {
-    expect run_command("proof catalog history --on 2025-06-01") == printed("""
-      Proof of seats on 2025-06-01
-
-      TI-1: Acme holds 7 seats of Suite 2025
-        May run Suite 2018, licensed by TI-1
-        May run Suite 2025, released on 2025-02-03 under MA-1
-        2016-01-10  PO-1         purchase 10 seats of Draw 3 for Acme
-        2017-05-02  PO-2         purchase 4 seats of Draw 3 for Acme
-        2022-01-01  MA-1 part 1  maintain 10 of PO-1 until 2026-12-31
-        2022-01-01  MA-1 part 2  maintain 4 of PO-2 until 2026-12-31
-        2023-03-01  TI-1         trade-in 10 of MA-1 part 1 (as Draw 3) and 4 of MA-1 part 2 (as Draw 3) to 7 seats of Suite 2018 at 2:1, with maintenance until 2026-12-31
-      """)
-  })
-}
-
-test "a proof credits a pool's version to each contract that paid for it" with scenarios {
-  history = """
-    2016-01-10 PO-1 purchase 100 Draw 3 for Acme
-    2022-01-01 MA-1 maintain 99 of PO-1 until 2026-12-31
-    2022-01-01 MA-2 maintain 1 of PO-1 until 2026-12-31
-    2023-03-01 UP-1 upgrade 1 of MA-2 and 99 of MA-1 to 100 Draw 4 with maintenance
-    """
-  with_files(Files { history }, () => {
-    expect run_command("proof catalog history --on 2025-06-01") == printed("""
-      Proof of seats on 2025-06-01
-
-      UP-1: Acme holds 100 seats of Draw 5
-        May run Draw 4, licensed by UP-1
-        May run Draw 5, released on 2024-10-01 under MA-1, MA-2
-        2016-01-10  PO-1  purchase 100 seats of Draw 3 for Acme
-        2022-01-01  MA-1  maintain 99 of PO-1 until 2026-12-31
-        2022-01-01  MA-2  maintain 1 of PO-1 until 2026-12-31
-        2023-03-01  UP-1  upgrade 1 of MA-2 (as Draw 3) and 99 of MA-1 (as Draw 3) to 100 seats of Draw 4 at 1:1, with maintenance until 2026-12-31
-      """)
-  })
-}
-
-test "a pool of pools credits what first paid for each base batch, once" with scenarios {
-  history = """
-    2016-01-10 PO-1 purchase 8 Draw 3 for Acme
-    2020-01-01 SA-9 maintain 4 of PO-1 until 2023-12-31
-    2020-02-01 MA-1 maintain 4 of PO-1 until 2020-12-31
-    2021-02-01 RE-1 reinstate 4 of MA-1 until 2023-12-31
-    2021-03-01 MA-2 maintain 2 of SA-9 until 2023-12-31
-    2021-04-01 UP-1 upgrade 4 of RE-1 and 2 of MA-2 to 6 Draw 4 with maintenance
-    2021-06-01 TI-1 trade-in 6 of UP-1 and 2 of SA-9 to 4 Suite 2018 with maintenance
-    2024-01-01 MA-3 maintain 4 of TI-1 until 2025-12-31
-    """
-  catalog = usual_catalog + "path Draw 4 to Suite 2018 at 2:1"
-  with_files(Files { catalog, history }, () => {
-    expect run_command("proof catalog history --on 2025-06-01") == printed("""
-      Proof of seats on 2025-06-01
-
-      MA-3: Acme holds 4 seats of Suite 2025
-        May run Suite 2018, licensed by TI-1
-        May run Suite 2022, released on 2022-06-01 under SA-9, RE-1
-        May run Suite 2025, released on 2025-02-03 under MA-3
-        2016-01-10  PO-1  purchase 8 seats of Draw 3 for Acme
-        2020-01-01  SA-9  maintain 4 of PO-1 until 2023-12-31
-        2020-02-01  MA-1  maintain 4 of PO-1 until 2020-12-31
-        2021-02-01  RE-1  reinstate 4 of MA-1 until 2023-12-31
-        2021-03-01  MA-2  maintain 2 of SA-9 until 2023-12-31
-        2021-04-01  UP-1  upgrade 4 of RE-1 (as Draw 3) and 2 of MA-2 (as Draw 3) to 6 seats of Draw 4 at 1:1, with maintenance until 2023-12-31
-        2021-06-01  TI-1  trade-in 6 of UP-1 (as Draw 4) and 2 of SA-9 (as Draw 3) to 4 seats of Suite 2018 at 2:1, with maintenance until 2023-12-31
-        2024-01-01  MA-3  maintain 4 of TI-1 until 2025-12-31
-      """)
-  })
-}
-
-test "stores whose seats were upgraded together each cite the purchase" with scenarios {
-  var history = """
-    2010-04-01 PO purchase 3 Draw 1 for HQ
-    2010-05-01 T1 transfer 1 of PO to S1
-    2010-05-01 T2 transfer 1 of PO to S2
-    2010-05-01 T3 transfer 1 of PO to S3
-    2011-01-01 M2011 maintain 1 of T1 and 1 of T2 and 1 of T3 until 2011-12-31
-
-    """
-  for year in 2012..=2023 {
-    history += "{year}-01-01 M{year} maintain 3 of M{year - 1} until {year}-12-31\n"
-  }
-
-  history += """
-    2025-01-01 BACK transfer 3 of M2023 to HQ
-    2025-01-01 UP upgrade 3 of BACK to 3 Draw 5
-    2025-01-02 V1 transfer 1 of UP to S1
-    2025-01-02 V2 transfer 1 of UP to S2
-    2025-01-02 V3 transfer 1 of UP to S3
-    """
-  with_files(Files { ..example, history }, () => {
-    expect run_command("seats catalog history --on 2025-06-01") == printed("""
-      Seats on 2025-06-01
-
-      Holder  Product  Highest  Seats  Maintained  Purchases
-      S1      Draw     5            1           0  PO
-      S2      Draw     5            1           0  PO
-      S3      Draw     5            1           0  PO
       """)
   })
 }
@@ -905,42 +570,8 @@ test "a damaged file of installs doesn't crash or hang an audit" (position: u16,
   expect reports.audit(owned, audits.of(owned, installed), Filter {}).starts_with("Audit on ")
 }
 
-// Returns the records' positions in a random order, except that those of one day keep theirs.
-fn jumbled(edit rng: random.Rng, records: [Record]) -> List<Int> {
-  var order = List<Int>()
-  for step, record in records {
-    earliest = (order.find_last_where(other => records[other].day == record.day) else -1) + 1
-    order.insert(rng.between(earliest, order.size), step)
-  }
-
-  order
-}
-
-test "the command reports the model's seats on any day, from a jumbled file" (seed: u64)
-    with scenarios {
-  scenarios.run(main, autostart: false, () => {
-    var rng = random.stream(seed, 1)
-    for story in random_stories(seed) {
-      records = story.accepted()
-      order = jumbled(edit rng, records)
-      model_files.of(story.world, order.map(step => copy records[step])).write()
-      day = rng.below(story.ledger.day + 10)
-      answer = run_command("seats catalog history --on {days.text(day)}")
-      expect answer.exit_code == 0
-      rows = answer.stdout.lines().map(line => line.words().list().join(" "))
-      expected = story.seat_rows(day)
-      ending = model_notes.ending(story, day, Filter {})
-      if expected.is_empty() {
-        expect rows == ["No seats on {days.text(day)}"] + ending
-      } else {
-        expect rows[3..] == expected + ending
-      }
-    }
-  })
-}
-
 test "every report ends with the model's notes, under any filter" (seed: u64) with scenarios {
-  scenarios.run(main, autostart: false, () => {
+  with_machine(() => {
     var rng = random.stream(seed, 1)
     for story in stories_with_conversions(seed) {
       records = story.accepted()
@@ -969,7 +600,7 @@ test "every report ends with the model's notes, under any filter" (seed: u64) wi
 }
 
 test "an audit is the model's, on any day and under any filter" (seed: u64) with scenarios {
-  scenarios.run(main, autostart: false, () => {
+  with_machine(() => {
     var rng = random.stream(seed, 1)
     for story in stories_with_conversions(seed) {
       day = story.ledger.day + rng.between(-5, 10)
@@ -997,7 +628,7 @@ test "an audit is the model's, on any day and under any filter" (seed: u64) with
 
 test "the command refuses the lines that the model does, in a jumbled file" (seed: u64)
     with scenarios {
-  scenarios.run(main, autostart: false, () => {
+  with_machine(() => {
     var rng = random.stream(seed, 1)
     for story in random_stories(seed) {
       order = jumbled(edit rng, story.records)

@@ -1,4 +1,5 @@
 // Writes the model's catalogs and histories as a user would.
+import random
 import ./catalog { VersionName }
 import ./catalog_file
 import ./commands { Files }
@@ -90,6 +91,17 @@ pub fn history_text(records: [Record]) -> Text {
   records
     .map(record => "{days.text(record.day)} {record.id} {action_text(record.action)}")
     .join("\n")
+}
+
+// Returns the records' positions in a random order, except that those of one day keep theirs.
+pub fn jumbled(edit rng: random.Rng, records: [Record]) -> List<Int> {
+  var order = List<Int>()
+  for step, record in records {
+    earliest = (order.find_last_where(other => records[other].day == record.day) else -1) + 1
+    order.insert(rng.between(earliest, order.size), step)
+  }
+
+  order
 }
 
 // Gives each copy a line of its own.
