@@ -38,6 +38,19 @@ pub const example = Files {
   installs: example_installs,
 }
 
+// Purchases that are pooled twice over, in neither the order of their dates nor that of their ids.
+pub const pools = Files {
+  catalog: draw_releases + "path Draw 1 to Draw 2\npath Draw 2 to Draw 3",
+  history: """
+    2010-04-01 PO-9 purchase 4 Draw 1 for Acme
+    2010-05-01 PO-2 purchase 4 Draw 1 for Acme
+    2013-01-10 PO-3 purchase 3 Draw 2 for Acme
+    2013-02-01 UP-1 upgrade 4 of PO-2 and 3 of PO-9 to 7 Draw 2
+    2014-01-01 TR-1 transfer 2 of UP-1 to Beta
+    2016-01-10 UP-2 upgrade 1 of PO-3 and 3 of UP-1 to 4 Draw 3
+    """,
+}
+
 pub fn Files.write(self) {
   write_file("catalog", @catalog)
   write_file("history", @history)

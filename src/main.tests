@@ -1,7 +1,7 @@
 // Tests the command's options, exit codes and damaged input. Its answers are in main_*.tests.
 import tasks
 import server/scenarios { CommandResult, run_command, start_command }
-import ./commands { example, printed, with_files }
+import ./commands { Files, draw_releases, example, printed, with_files }
 
 test "a report can be narrowed, but not to a name that nobody has" with scenarios {
   with_files(example, () => {
@@ -19,6 +19,19 @@ test "a report can be narrowed, but not to a name that nobody has" with scenario
     expect run_command(`options catalog history --on 2025-06-01 --holder "Acme Labs"`)
       == printed("No lapsed maintenance on 2025-06-01")
     expect run_command("seats catalog history --on 2020-01-01 --holder Acne") == CommandResult {
+      exit_code: 2,
+      stderr: "rights: no record up to that day matches --holder and --product as given\n",
+    }
+  })
+}
+
+test "a report can't be narrowed to a holder that only a later record names" with scenarios {
+  history = """
+    2016-01-10 PO-1 purchase 10 Draw 3 for Acme
+    2026-01-10 TR-1 transfer 4 of PO-1 to Beta
+    """
+  with_files(Files { catalog: draw_releases, history }, () => {
+    expect run_command("seats catalog history --on 2025-06-01 --holder Beta") == CommandResult {
       exit_code: 2,
       stderr: "rights: no record up to that day matches --holder and --product as given\n",
     }

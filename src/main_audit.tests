@@ -1,7 +1,9 @@
 // Tests the `audit` command.
 import random
 import server/scenarios { CommandResult, run_command }
-import ./commands { Files, example, printed, usual_catalog, with_files, with_machine }
+import ./commands {
+  Files, draw_releases, example, pools, printed, usual_catalog, with_files, with_machine,
+}
 import ./days
 import ./model { stories_with_conversions }
 import ./model_audit
@@ -148,6 +150,33 @@ test "an audit cites pooled purchases, and ends with the notes" with scenarios {
   })
 }
 
+test "an audit cites each purchase behind a batch's pools once, from the oldest" with scenarios {
+  installs = """
+    3 Draw 2 for Beta
+    3 Draw 2 for Acme
+    4 Draw 3 for Acme
+    """
+  with_files(Files { ..pools, installs }, () => {
+    expect run_command(audit_command) == printed_short("""
+      Audit on 2025-06-01: 10 installed, 1 short
+
+      Acme, Draw 3: 4 installed, 0 short
+        4 of UP-2, from PO-9, PO-2, PO-3
+
+      Acme, Draw 2: 3 installed, 0 short
+        2 of PO-3, from PO-3
+        1 of UP-1, from PO-9, PO-2
+
+      Beta, Draw 2: 3 installed, 1 short
+        2 of TR-1, from PO-9, PO-2
+
+      Spare seats
+        Acme, Draw 2: 1 of UP-1
+        Acme, Draw 1: 1 of PO-9
+      """)
+  })
+}
+
 test "an audit may be narrowed to a holder that has only installs" with scenarios {
   history = """
     2019-05-01 PO-1 purchase 10 Draw 4 for Acme
@@ -190,6 +219,24 @@ test "an install's line is refused whatever the filters" with scenarios {
       exit_code: 1,
       stderr: `installs:2: "ACME" differs only in case or spaces from "Acme"`
         + " on line 1 of the history\n",
+    }
+  })
+}
+
+test "an install's holder is spelled as in a record that's left out" with scenarios {
+  history = """
+    2016-01-10 PO-1 purchase 10 Draw 3 for Acme
+    2026-01-10 TR-1 transfer 4 of PO-1 to Beta
+    """
+  installs = """
+    1 Draw 3 for Acme
+    1 Draw 3 for BETA
+    """
+  with_files(Files { catalog: draw_releases, history, installs }, () => {
+    expect run_command(audit_command) == CommandResult {
+      exit_code: 1,
+      stderr: `installs:2: "BETA" differs only in case or spaces from "Beta"`
+        + " on line 2 of the history\n",
     }
   })
 }

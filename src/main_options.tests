@@ -1,6 +1,6 @@
 // Tests the `options` command.
 import server/scenarios { run_command }
-import ./commands { Files, example, printed, with_files }
+import ./commands { Files, draw_releases, example, printed, with_files }
 
 test "lapsed seats are listed with their options" with scenarios {
   with_files(example, () => {
@@ -29,6 +29,30 @@ test "lapsed seats are listed with their options" with scenarios {
     early = run_command("options catalog history --on 2019-01-02").stdout
     expect early.contains("a gap of 1 day so far, and get no higher version yet")
     expect early.contains("Trade in by 2020-12-31: turn 44 seats into 22 of Studio Suite 2018")
+  })
+}
+
+test "a ratio isn't reduced, and a path that needs more seats isn't offered" with scenarios {
+  catalog = draw_releases + """
+    path Draw 3 to Draw 5 at 4:2 until 2025-12-31
+    path Draw 4 to Draw 5 at 4:2 until 2025-06-30
+    path Draw 4 to Draw 5 at 12:11
+    reinstate Draw within 30 days
+    """
+  history = """
+    2016-01-10 PO-1 purchase 10 Draw 3 for Acme
+    2019-01-01 MA-1 maintain 10 of PO-1 until 2019-12-31
+    """
+  with_files(Files { catalog, history }, () => {
+    expect run_command("options catalog history --on 2025-06-01") == printed("""
+      Lapsed maintenance on 2025-06-01
+
+      MA-1: Acme holds 10 seats of Draw 4, not covered since 2020-01-01
+        The last day to pay for the gap was 2020-01-31
+        - Upgrade by 2025-12-31: turn 8 seats into 4 of Draw 5 at 4:2 (2 left over), then start a contract
+        - Buy: 10 new seats of Draw 5, then start a contract
+        - Start a new contract: get only what's released from then on
+      """)
   })
 }
 

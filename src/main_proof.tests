@@ -1,6 +1,6 @@
 // Tests the `proof` command.
 import server/scenarios { run_command }
-import ./commands { Files, example, printed, usual_catalog, with_files }
+import ./commands { Files, draw_releases, example, printed, usual_catalog, with_files }
 
 test "a proof lists the versions and the documents behind them" with scenarios {
   with_files(example, () => {
@@ -70,6 +70,31 @@ test "a proof lists the versions that are gained only by downgrade" with scenari
         May downgrade to Draw 2, Draw 4
         2016-01-10  PO-1  purchase 5 seats of Draw 3 for Acme
         2024-01-01  MA-1  maintain 5 of PO-1 until 2024-12-31
+      """)
+  })
+}
+
+test "a contract that's lapsed on its first day leaves the gap before it payable" with scenarios {
+  catalog = draw_releases + "reinstate Draw anytime"
+  history = """
+    2019-05-01 PO-1 purchase 5 Draw 4 for Acme
+    2023-01-01 MA-1 maintain 5 of PO-1 until 2023-12-31
+    2025-01-01 MA-2 maintain 5 of MA-1 until 2025-12-31
+    2025-01-01 LA-1 lapse 5 of MA-2
+    2025-02-01 RE-1 reinstate 5 of LA-1 until 2026-01-31
+    """
+  with_files(Files { catalog, history }, () => {
+    expect run_command("proof catalog history --on 2025-06-01") == printed("""
+      Proof of seats on 2025-06-01
+
+      RE-1: Acme holds 5 seats of Draw 5
+        May run Draw 4, licensed by PO-1
+        May run Draw 5, released on 2024-10-01 under RE-1
+        2019-05-01  PO-1  purchase 5 seats of Draw 4 for Acme
+        2023-01-01  MA-1  maintain 5 of PO-1 until 2023-12-31
+        2025-01-01  MA-2  maintain 5 of MA-1 until 2025-12-31
+        2025-01-01  LA-1  lapse 5 of MA-2
+        2025-02-01  RE-1  reinstate 5 of LA-1 until 2026-01-31
       """)
   })
 }

@@ -1,7 +1,9 @@
 // Tests what the command refuses in a catalog or a history, and how it says so.
 import random
 import server/scenarios { CommandResult, run_command, write_file }
-import ./commands { Files, example, printed, usual_catalog, with_files, with_machine }
+import ./commands {
+  Files, draw_releases, example, printed, usual_catalog, with_files, with_machine,
+}
 import ./model { random_stories }
 import ./model_files { jumbled }
 
@@ -26,6 +28,18 @@ test "bad lines and refused records are listed in place of a report" with scenar
     expect run_command("seats catalog bad") == CommandResult {
       exit_code: 1,
       stderr: "bad:1: expected a date as YYYY-MM-DD, but found \"buy\"\n",
+    }
+  })
+}
+
+test "a backport that's listed last is refused" with scenarios {
+  catalog = draw_releases + "release Draw 4.1 2025-03-01 backport"
+  history = "2016-01-10 PO-1 purchase 10 Draw 3 for Acme"
+  with_files(Files { catalog, history }, () => {
+    expect run_command("seats catalog history --on 2025-06-01") == CommandResult {
+      exit_code: 1,
+      stderr: "catalog:6: Draw 4.1 is a backport,"
+        + " so list it before a higher version that came out earlier\n",
     }
   })
 }
@@ -129,6 +143,24 @@ test "a lapse of some of a contract for two products has to name a part" with sc
     answer = run_command("options catalog history --on 2025-06-01")
     expect answer.exit_code == 1 and answer.stdout == ""
     expect answer.stderr.starts_with("history:4: LA-1 ") and answer.stderr.contains("name a part")
+  })
+}
+
+test "a record that asks for more seats than remain isn't told to name a part" with scenarios {
+  catalog = draw_releases + "path Draw 3 to Draw 4"
+  history = """
+    2016-01-10 PO-1 purchase 10 Draw 3 for Acme
+    2016-01-10 PO-2 purchase 10 Draw 3 for Labs
+    2022-01-01 MA-1 maintain 10 of PO-1 and 10 of PO-2 until 2022-12-31
+    2023-03-01 UP-1 upgrade 6 of MA-1 part 2 to 6 Draw 4
+    2023-04-01 TR-1 transfer 15 of MA-1 to Buyer
+    """
+  with_files(Files { catalog, history }, () => {
+    expect run_command("seats catalog history --on 2025-06-01") == CommandResult {
+      exit_code: 1,
+      stderr: "history:5: TR-1 is refused: it needs 15 seats of MA-1, which has 14 left"
+        + " (most recently taken by UP-1)\n",
+    }
   })
 }
 

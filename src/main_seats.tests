@@ -1,7 +1,7 @@
 // Tests the `seats` command.
 import random
 import server/scenarios { run_command }
-import ./commands { Files, example, printed, with_files, with_machine }
+import ./commands { Files, example, pools, printed, with_files, with_machine }
 import ./days
 import ./model { random_stories }
 import ./model_files { jumbled }
@@ -82,6 +82,20 @@ test "maintenance that was kept can be kept again, transferred or ended" with sc
       Beta    Draw     5            2           2  PO-1
 
       Note: TI-2 ended maintenance on 2 seats of UP-1, paid until 2026-12-31
+      """)
+  })
+}
+
+test "a row cites each purchase behind its pools once, from the oldest" with scenarios {
+  with_files(pools, () => {
+    expect run_command("seats catalog history --on 2025-06-01") == printed("""
+      Seats on 2025-06-01
+
+      Holder  Product  Highest  Seats  Maintained  Purchases
+      Acme    Draw     3            4           0  PO-9, PO-2, PO-3
+      Acme    Draw     2            4           0  PO-9, PO-2, PO-3
+      Acme    Draw     1            1           0  PO-9
+      Beta    Draw     2            2           0  PO-9, PO-2
       """)
   })
 }
