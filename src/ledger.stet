@@ -1,5 +1,5 @@
 // Replays a history, one record at a time, into batches of seats.
-part ledger_terms
+part ledger_picking, ledger_picking_proofs, ledger_terms
 
 import ./batches { Batch, BatchId, Batches, Part, Picks, Ratio, Seats, are_live, seats_from }
 import ./catalog { Catalog, Version, VersionName }
@@ -24,7 +24,7 @@ type Entry {
   first_batch: BatchId,
   parts: Int,
   taken_by: List<Text> = [],
-  is_alike: Bool = false,  // whether its live seats are known to have one holder and one product
+  is_known_uniform: Bool = false,  // if so, its live seats have one holder and one product
 }
 
 // What is owned at the end of `day`.
@@ -68,7 +68,9 @@ pub type Ledger {
   }
 
   claim every id, entry in @entries { entry.record.id == id and entry.has_batches(@batches.all) }
-  claim every _, entry in @entries { not entry.is_alike or entry.is_left_alike(@batches, Picks()) }
+  claim every _, entry in @entries {
+    not entry.is_known_uniform or entry.is_left_uniform(@batches, Picks())
+  }
 
   // The batches were made in order of date, up to the ledger's day.
   claim every id, batch in @batches.all {
@@ -79,8 +81,6 @@ pub type Ledger {
 // `index` is the record's position in the list that was given to `replay`.
 pub data RefusedRecord { index: Int, reason: Refusal }
 pub data BadHistory { refused: List<RefusedRecord> }
-
-const takers_to_name = 5
 
 // Applies the records dated up to `day`, by date and then in the order given. If any is refused, it
 // fails with all that were, since a ledger that skipped a transfer would show seats that are gone.
@@ -161,14 +161,14 @@ pub fn Ledger.apply(edit self, record: Record) fails Refusal {
     :convert(base, conversion) => {
       picks = @pick(base)
       @convert(record, picks, conversion)
-      proof still_alike(self, old self, record, picks, base)
-      @note_alike(base)
+      proof still_uniform(self, old self, record, picks, base)
+      @note_uniform(base)
     }
     :change(sources, change) => {
       picks = @pick(sources)
       @change(record, picks, change)
-      proof still_alike(self, old self, record, picks, sources)
-      @note_alike(sources)
+      proof still_uniform(self, old self, record, picks, sources)
+      @note_uniform(sources)
     }
   }
 
@@ -229,7 +229,7 @@ fn Ledger.purchase(edit self, record: Record, purchase: Purchase) {
   }
 
   @batches.purchase(purchase.seats, entitlement) catch _ { fail Refusal.too_many_seats }
-  proof fewer_stay_alike(@batches, old @batches, Picks())
+  proof fewer_stay_uniform(@batches, old @batches, Picks())
   @entries[record.id] = Entry { record, first_batch: @batches.all.size - 1, parts: 1 }
 }
 
@@ -274,7 +274,7 @@ fn Ledger.convert(edit self, record: Record, base: Picks, conversion: Conversion
     follows(@batches.all[@batches.all.size - 1], @batches.all[source].details.rights, @vendors)
   }
 
-  proof fewer_stay_alike(@batches, old @batches, base)
+  proof fewer_stay_uniform(@batches, old @batches, base)
   @entries[record.id] = Entry { record, first_batch: @batches.all.size - 1, parts: 1 }
 }
 
@@ -391,7 +391,7 @@ fn Ledger.change(edit self, record: Record, picks: Picks, change: Change) {
 
   first_batch = @batches.all.size
   @batches.split_each(parts)
-  proof fewer_stay_alike(@batches, old @batches, picks)
+  proof fewer_stay_uniform(@batches, old @batches, picks)
   @entries[record.id] = Entry { record, first_batch, parts: picks.size }
 }
 
@@ -414,140 +414,4 @@ fn Ledger.changed(self, source: BatchId, change: Change, day: Day) -> Entitlemen
   }
 
   entitlement
-}
-
-// Decides which batches the seats that a record names will come from.
-fn Ledger.pick(self, sources: Sources) -> Picks {
-  claim if succeeds { are_live(result, @batches.live) and result.size > 0 }
-  claim if succeeds { @are_named(result, sources) }
-  claim if succeeds {
-    @guesses_nothing(result, sources) and @leaves_alike(result, sources)
-  }
-
-  var picks = Picks()
-  for done, source in sources {
-    invariant are_live(picks, @batches.live) and @are_named(picks, sources[..done])
-    invariant @guesses_nothing(picks, sources[..done])
-    invariant @leaves_alike(picks, sources[..done])
-
-    entry = @entries.get(source.from.record) else fail Refusal.unknown_record(source.from.record)
-    (first, end) = entry.batch_range(source.from.part) else fail Refusal.unknown_part(source.from)
-    is_mixed = not entry.is_alike and @is_mixed(picks, first, end)
-    spec before = picks
-    prove is_mixed or are_all_alike(@batches, before, first, end)
-    var needed: Int = source.seats
-    for id in first..end {
-      invariant 0 <= needed <= source.seats
-      invariant picks.values().sum()
-        == sources[..done].sum(earlier => earlier.seats) + source.seats - needed
-      invariant every name: BatchName {
-        @picked(picks, name)
-          >= asked(sources[..done], name)
-            + if is_within(source.from, name) { source.seats - needed } else { 0 }
-      }
-
-      invariant is_topped_up(picks, before, first, id, source.seats - needed)
-
-      picked = picks.get(id) else 0  // A record may name the same batch twice.
-      more = min(needed, @batches.live[id] - picked)
-      if more > 0 {
-        picks[id] = picked + more
-        needed -= more
-        if needed == 0 { break }
-      }
-    }
-
-    if needed > 0 {
-      taken_by = copy entry.taken_by.last_items(takers_to_name)
-      fail Refusal.too_few_seats(Shortage { wanted: source, left: source.seats - needed, taken_by })
-    }
-
-    if is_mixed and @first_remaining(picks, first, end) is not none {
-      fail Refusal.part_needed(source.from.record)
-    }
-
-    proof one_more_source(self, picks, before, sources, done, first, end)
-  }
-
-  picks
-}
-
-// Whether the seats that remain in `first..end` have more than one holder or product.
-fn Ledger.is_mixed(self, picks: Picks, first: BatchId, end: BatchId) -> Bool {
-  claim result == not are_all_alike(@batches, picks, first, end)
-
-  earliest = @first_remaining(picks, first, end) else return false
-  one = @entitlement(earliest)
-  for id in earliest + 1..end {
-    invariant every done in first..id {
-      not remains(@batches, picks, done) or are_alike(@batches.all, earliest, done)
-    }
-
-    other = @entitlement(id)
-    is_alike =
-      one.holder == other.holder and one.rights.license.product == other.rights.license.product
-    if not is_alike and @has_remaining(picks, id) { return true }
-  }
-
-  false
-}
-
-fn Ledger.first_remaining(self, picks: Picks, first: BatchId, end: BatchId) -> BatchId? {
-  claim if result is some(id) { first <= id < end and remains(@batches, picks, id) }
-  claim every id in first..(result else end) { not remains(@batches, picks, id) }
-
-  for id in first..end {
-    if @has_remaining(picks, id) { return id }
-  }
-
-  none
-}
-
-// Whether a batch has live seats that aren't picked.
-fn Ledger.has_remaining(self, picks: Picks, id: BatchId) -> Bool {
-  @batches.live[id] > (picks.get(id) else 0)
-}
-
-fn Entry.batch_range(self, part: Int?) -> (BatchId, BatchId)? {
-  number = part else return (@first_batch, @first_batch + @parts)
-  if 1 <= number <= @parts { (@first_batch + number - 1, @first_batch + number) } else { none }
-}
-
-// A record that was named without a part has just alike seats left. Remembering that saves
-// comparing thousands of parts each time that one is handed out.
-fn Ledger.note_alike(edit self, sources: [Source]) {
-  proved require @leaves_alike(Picks(), sources)
-
-  claim identical(self, Ledger { ..old self, entries: @entries })
-  claim has_same_records(@entries, old @entries)
-
-  for source in sources {
-    invariant has_same_records(@entries, old @entries)
-    invariant every _, entry in @entries {
-      not entry.is_alike or entry.is_left_alike(@batches, Picks())
-    }
-
-    if source.from.part is none { @entries[source.from.record].is_alike = true }
-  }
-}
-
-// Remembers who took each record's seats, to say where they went if a later record asks for them.
-fn note_taker(
-  edit entries: Map<Text, Entry>,
-  taker: Str,
-  all: [Batch<Entitlement>],
-  first_batch: BatchId,
-) {
-  claim has_same_records(entries, old entries)
-
-  for batch in all[first_batch..] {
-    invariant has_same_records(entries, old entries)
-
-    for source, _ in batch.taken {
-      invariant has_same_records(entries, old entries)
-
-      edit taken_by = entries[all[source].details.name.record].taken_by
-      if not (taken_by.last() is some(latest) and latest == taker) { taken_by.push(taker) }
-    }
-  }
 }
