@@ -11,7 +11,7 @@ import ./provenance {
   begins_on, follows, inherits, is_changed_from, is_made_by, is_open_to, keeps_shared_days,
 }
 import ./records {
-  BatchName, Change, Conversion, LeftOut, Purchase, Record, Refusal, Shortage, Source, Sources,
+  BatchName, Change, Conversion, LeftOut, Purchase, Record, Refusal, Shortage, Source,
 }
 import ./rights { Rights }
 
@@ -23,7 +23,7 @@ type Entry {
   record: Record,
   first_batch: BatchId,
   parts: Int,
-  taken_by: List<Text> = [],
+  taken_by: List<Text> = [],       // the records that took any of its seats
   is_known_uniform: Bool = false,  // if so, its live seats have one holder and one product
 }
 
@@ -155,24 +155,16 @@ pub fn Ledger.apply(edit self, record: Record) fails Refusal {
   if not @latest_day() <= record.day <= @day { fail Refusal.out_of_order }
   if @entries.has(record.id) { fail Refusal.repeated_id }
 
-  first_batch = @batches.all.size
+  sources = record.action.sources()
+  picks = @pick(sources)
   match record.action {
     :purchase(purchase) => @purchase(record, purchase)
-    :convert(base, conversion) => {
-      picks = @pick(base)
-      @convert(record, picks, conversion)
-      proof still_uniform(self, old self, record, picks, base)
-      @note_uniform(base)
-    }
-    :change(sources, change) => {
-      picks = @pick(sources)
-      @change(record, picks, change)
-      proof still_uniform(self, old self, record, picks, sources)
-      @note_uniform(sources)
-    }
+    :convert(_, conversion) => @convert(record, picks, conversion)
+    :change(_, change) => @change(record, picks, change)
   }
 
-  note_taker(edit @entries, record.id, @batches.all, first_batch)
+  proof still_uniform(self, old self, record, picks, sources)
+  @note_taken(sources, record.id)
 }
 
 pub fn Ledger.entitlement(self, id: BatchId) -> read Entitlement { @batches.all[id].details }
@@ -219,6 +211,8 @@ fn Ledger.purchase(edit self, record: Record, purchase: Purchase) {
   claim if fails { identical(self, old self) }
   claim if succeeds { @adds(old self, record) }
   claim succeeds == (old self).may_buy(purchase, record.day)
+  claim if succeeds { @batches.live == (old @batches).live + [purchase.seats] }
+  claim every id, was in old @entries { @entries.get(id) == was }
 
   rights = Rights.new(@released_version(purchase.version, record.day))
   entitlement = Entitlement {

@@ -118,6 +118,14 @@ test "every record that can't be true is reported" {
     ]
 }
 
+test "a shortage names the last five records that took the seats, each once" {
+  var history = bought + "2011-01-01 M maintain 10 of A until 2011-12-31\n"
+  for step in 1..=5 { history += "2012-01-01 T{step} transfer 1 of M to Beta\n" }
+  history += "2012-01-01 T6 transfer 1 of M and 1 of T1 and 1 of M part 1 to Beta\n"
+  expect refusals(history + "2013-01-01 L lapse 4 of M")
+    == ["it needs 4 seats of M, which has 3 left (most recently taken by T2, T3, T4, T5, T6)"]
+}
+
 test "a record can't be added in the ledger's past or future" {
   var ledger = replayed(bought, on: "2011-01-01")
   line = "{each("2010-01-31", "2011-01-02")} B purchase 1 Draw 1 for Acme"

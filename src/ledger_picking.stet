@@ -7,8 +7,12 @@ part of ledger
 const takers_to_name = 5
 
 // Decides which batches the seats that a record names will come from.
-fn Ledger.pick(self, sources: Sources) -> Picks {
-  claim if succeeds { are_live(result, @batches.live) and result.size > 0 }
+fn Ledger.pick(self, sources: [Source]) -> Picks {
+  claim if sources.size == 0 { succeeds }
+  claim if succeeds {
+    are_live(result, @batches.live) and (result.size > 0) == (sources.size > 0)
+  }
+
   claim if succeeds { @are_named(result, sources) }
   claim if succeeds {
     @guesses_nothing(result, sources) and @leaves_uniform(result, sources)
@@ -103,9 +107,9 @@ fn Entry.batch_range(self, part: Int?) -> (BatchId, BatchId)? {
   if 1 <= number <= @parts { (@first_batch + number - 1, @first_batch + number) } else { none }
 }
 
-// A record that was named without a part has uniform seats left. Remembering that saves
-// comparing thousands of parts each time that one is handed out.
-fn Ledger.note_uniform(edit self, sources: [Source]) {
+// Keeps what the next `pick` from these sources will want to know. The taker is named if seats run
+// short, and knowing that they're uniform saves comparing thousands of parts for each one taken.
+fn Ledger.note_taken(edit self, sources: [Source], taker: Text) {
   proved require @leaves_uniform(Picks(), sources)
 
   claim identical(self, Ledger { ..old self, entries: @entries })
@@ -117,27 +121,8 @@ fn Ledger.note_uniform(edit self, sources: [Source]) {
       not entry.is_known_uniform or entry.is_left_uniform(@batches, Picks())
     }
 
-    if source.from.part is none { @entries[source.from.record].is_known_uniform = true }
-  }
-}
-
-// Remembers who took each record's seats, to say where they went if a later record asks for them.
-fn note_taker(
-  edit entries: Map<Text, Entry>,
-  taker: Str,
-  all: [Batch<Entitlement>],
-  first_batch: BatchId,
-) {
-  claim has_same_records(entries, old entries)
-
-  for batch in all[first_batch..] {
-    invariant has_same_records(entries, old entries)
-
-    for source, _ in batch.taken {
-      invariant has_same_records(entries, old entries)
-
-      edit taken_by = entries[all[source].details.name.record].taken_by
-      if not (taken_by.last() is some(latest) and latest == taker) { taken_by.push(taker) }
-    }
+    edit entry = @entries[source.from.record]
+    if entry.taken_by.last() != taker { entry.taken_by.push(taker) }
+    if source.from.part is none { entry.is_known_uniform = true }
   }
 }

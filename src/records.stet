@@ -22,6 +22,14 @@ pub fn Action.holder(self) -> Str? {
   }
 }
 
+// Returns the seats that it asks for, of which a purchase has none.
+pub fn Action.sources(self) -> [Source] {
+  match self {
+    :purchase(_) => []
+    :convert(sources, _) | :change(sources, _) => sources
+  }
+}
+
 pub data Purchase { seats: Seats, version: VersionName, holder: Text }
 
 // Upgrades and trade-ins follow the same rules. The kind is kept to name the document in a proof.
