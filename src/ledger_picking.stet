@@ -6,6 +6,9 @@ part of ledger
 
 const takers_to_name = 5
 
+// The batches `first..end` that one source names: all of a record's parts, or just one.
+type Parts { first: BatchId, end: BatchId, is_known_uniform: Bool }
+
 // Decides which batches the seats that a record names will come from.
 fn Ledger.pick(self, sources: [Source]) -> Picks {
   claim if sources.size == 0 { succeeds }
@@ -24,56 +27,71 @@ fn Ledger.pick(self, sources: [Source]) -> Picks {
     invariant @guesses_nothing(picks, sources[..done])
     invariant @leaves_uniform(picks, sources[..done])
 
-    entry = @entries.get(source.from.record) else fail Refusal.unknown_record(source.from.record)
-    (first, end) = entry.batch_range(source.from.part) else fail Refusal.unknown_part(source.from)
-    is_mixed = not entry.is_known_uniform and @is_mixed(picks, first, end)
+    parts = @find_parts(source.from)
+    was_mixed = @is_mixed(parts, picks)
     spec before = picks
-    prove is_mixed or are_uniform(@batches, before, first, end)
-    var needed: Int = source.seats
-    for id in first..end {
-      invariant 0 <= needed <= source.seats
-      invariant picks.values().sum()
-        == sources[..done].sum(earlier => earlier.seats) + source.seats - needed
-      invariant every name: BatchName {
-        @picked(picks, name)
-          >= asked(sources[..done], name)
-            + if is_within(source.from, name) { source.seats - needed } else { 0 }
-      }
-
-      invariant is_topped_up(picks, before, first, id, source.seats - needed)
-
-      picked = picks.get(id) else 0  // A record may name the same batch twice.
-      more = min(needed, @batches.live[id] - picked)
-      if more > 0 {
-        picks[id] = picked + more
-        needed -= more
-        if needed == 0 { break }
-      }
-    }
-
-    if needed > 0 {
-      taken_by = copy entry.taken_by.last_items(takers_to_name)
-      fail Refusal.too_few_seats(Shortage { wanted: source, left: source.seats - needed, taken_by })
-    }
-
-    if is_mixed and @first_remaining(picks, first, end) is not none {
+    @take_in_order(edit picks, parts, source)
+    if was_mixed and @first_remaining(parts, picks) is not none {
       fail Refusal.part_needed(source.from.record)
     }
 
-    proof one_more_source(self, picks, before, sources, done, first, end)
+    proof one_more_source(self, picks, before, sources, done, parts)
   }
 
   picks
 }
 
-// Whether the seats that remain in `first..end` have more than one holder or product.
-fn Ledger.is_mixed(self, picks: Picks, first: BatchId, end: BatchId) -> Bool {
-  claim result == not are_uniform(@batches, picks, first, end)
+fn Ledger.find_parts(self, name: BatchName) -> Parts {
+  claim if succeeds { @are_parts_of(result, name) and result.is_true_to(@batches) }
 
-  earliest = @first_remaining(picks, first, end) else return false
+  entry = @entries.get(name.record) else fail Refusal.unknown_record(name.record)
+  first = entry.first_batch
+  all = Parts { first, end: first + entry.parts, is_known_uniform: entry.is_known_uniform }
+  number = name.part else return all
+  if not 1 <= number <= entry.parts { fail Refusal.unknown_part(name) }
+  Parts { ..all, first: first + number - 1, end: first + number }
+}
+
+// Adds a source's seats to the picks, from the first of its parts that have any left.
+fn Ledger.take_in_order(self, edit picks: Picks, parts: Parts, source: Source) {
+  proved require @are_parts_of(parts, source.from) and are_live(picks, @batches.live)
+
+  claim are_live(picks, @batches.live)
+  claim if succeeds { @has_more_of(picks, old picks, source.from, source.seats) }
+  claim if succeeds {
+    is_topped_up(picks, old picks, parts.first, parts.end, source.seats)
+  }
+
+  var needed: Int = source.seats
+  for id in parts.first..parts.end {
+    invariant 0 < needed <= source.seats
+    invariant @has_more_of(picks, old picks, source.from, source.seats - needed)
+    invariant is_topped_up(picks, old picks, parts.first, id, source.seats - needed)
+
+    picked = picks.get(id) else 0  // A record may name the same batch twice.
+    more = min(needed, @batches.live[id] - picked)
+    if more > 0 {
+      picks[id] = picked + more
+      needed -= more
+      if needed == 0 { return }
+    }
+  }
+
+  taken_by = copy @entries[source.from.record].taken_by.last_items(takers_to_name)
+  fail Refusal.too_few_seats(Shortage { wanted: source, left: source.seats - needed, taken_by })
+}
+
+// Whether the seats that are live and not yet picked are mixed.
+fn Ledger.is_mixed(self, parts: Parts, picks: Picks) -> Bool {
+  proved require parts.is_true_to(@batches)
+
+  claim result == not are_uniform(@batches, picks, parts.first, parts.end)
+
+  if parts.is_known_uniform { return false }
+  earliest = @first_remaining(parts, picks) else return false
   one = @entitlement(earliest)
-  for id in earliest + 1..end {
-    invariant every done in first..id {
+  for id in earliest + 1..parts.end {
+    invariant every done in parts.first..id {
       not remains(@batches, picks, done) or share_holder_and_product(@batches.all, earliest, done)
     }
 
@@ -86,11 +104,14 @@ fn Ledger.is_mixed(self, picks: Picks, first: BatchId, end: BatchId) -> Bool {
   false
 }
 
-fn Ledger.first_remaining(self, picks: Picks, first: BatchId, end: BatchId) -> BatchId? {
-  claim if result is some(id) { first <= id < end and remains(@batches, picks, id) }
-  claim every id in first..(result else end) { not remains(@batches, picks, id) }
+fn Ledger.first_remaining(self, parts: Parts, picks: Picks) -> BatchId? {
+  claim if result is some(id) {
+    parts.first <= id < parts.end and remains(@batches, picks, id)
+  }
 
-  for id in first..end {
+  claim every id in parts.first..(result else parts.end) { not remains(@batches, picks, id) }
+
+  for id in parts.first..parts.end {
     if @has_remaining(picks, id) { return id }
   }
 
@@ -100,11 +121,6 @@ fn Ledger.first_remaining(self, picks: Picks, first: BatchId, end: BatchId) -> B
 // Whether a batch has live seats that aren't picked.
 fn Ledger.has_remaining(self, picks: Picks, id: BatchId) -> Bool {
   @batches.live[id] > (picks.get(id) else 0)
-}
-
-fn Entry.batch_range(self, part: Int?) -> (BatchId, BatchId)? {
-  number = part else return (@first_batch, @first_batch + @parts)
-  if 1 <= number <= @parts { (@first_batch + number - 1, @first_batch + number) } else { none }
 }
 
 // Keeps what the next `pick` from these sources will want to know. The taker is named if seats run

@@ -9,6 +9,18 @@ spec fn Ledger.goes_by(self, id: BatchId, name: BatchName) -> Bool {
     and (name.part is not some(part) or id == entry.first_batch + part - 1)
 }
 
+// Whether these are just the batches that a name takes in.
+spec fn Ledger.are_parts_of(self, parts: Parts, name: BatchName) -> Bool {
+  entry = @entries.get(name.record) else return false
+  if name.part is some(part) {
+    1 <= part <= entry.parts
+      and parts.first == entry.first_batch + part - 1
+      and parts.end == parts.first + 1
+  } else {
+    parts.first == entry.first_batch and parts.end == parts.first + entry.parts
+  }
+}
+
 spec fn Ledger.picked(self, picks: Picks, name: BatchName) -> Int {
   picks.entry_list().sum(pick => if @goes_by(pick.key, name) { pick.value } else { 0 })
 }
@@ -25,6 +37,13 @@ spec fn is_within(inner: BatchName, outer: BatchName) -> Bool {
 spec fn Ledger.are_named(self, picks: Picks, sources: [Source]) -> Bool {
   picks.values().sum() == sources.sum(source => source.seats)
     and every name: BatchName { @picked(picks, name) >= asked(sources, name) }
+}
+
+// Whether `picks` has `count` more seats than `before`, which all go by the name `from`.
+spec fn Ledger.has_more_of(self, picks: Picks, before: Picks, from: BatchName, count: Int) -> Bool {
+  picks.values().sum() == before.values().sum() + count and every name: BatchName {
+    @picked(picks, name) >= @picked(before, name) + if is_within(from, name) { count } else { 0 }
+  }
 }
 
 // How many of a batch's seats were asked for by their part.
@@ -55,6 +74,11 @@ spec fn are_uniform(batches: Batches<Entitlement>, picks: Picks, first: Int, end
       }
     }
   }
+}
+
+// Whether they're only marked as uniform if they are.
+spec fn Parts.is_true_to(self, batches: Batches<Entitlement>) -> Bool {
+  not @is_known_uniform or are_uniform(batches, Picks(), @first, @end)
 }
 
 spec fn Entry.is_left_uniform(self, batches: Batches<Entitlement>, picks: Picks) -> Bool {
@@ -101,22 +125,15 @@ proof fn one_more_source(
   before: Picks,
   sources: [Source],
   done: Int,
-  first: BatchId,
-  end: BatchId,
+  parts: Parts,
 ) {
   require 0 <= done < sources.size
   require ledger.guesses_nothing(before, sources[..done])
   require ledger.leaves_uniform(before, sources[..done])
-  require ledger.entries.get(sources[done].from.record) is some(entry)
-    and if sources[done].from.part is some(part) {
-      1 <= part <= entry.parts and first == entry.first_batch + part - 1 and end == first + 1
-    } else {
-      first == entry.first_batch and end == first + entry.parts
-    }
-
-  require is_topped_up(picks, before, first, end, sources[done].seats)
-  require are_uniform(ledger.batches, before, first, end)
-    or every id in first..end { not remains(ledger.batches, picks, id) }
+  require ledger.are_parts_of(parts, sources[done].from)
+  require is_topped_up(picks, before, parts.first, parts.end, sources[done].seats)
+  require are_uniform(ledger.batches, before, parts.first, parts.end)
+    or every id in parts.first..parts.end { not remains(ledger.batches, picks, id) }
   require are_live(picks, ledger.batches.live)
 
   claim ledger.guesses_nothing(picks, sources[..done + 1])
@@ -130,12 +147,12 @@ proof fn one_more_source(
   prove every id: BatchId {
     ledger.asked_by_part(sources[..done + 1], id)
       == ledger.asked_by_part(sources[..done], id)
-        + if source.from.part is not none and id == first { source.seats } else { 0 }
+        + if source.from.part is not none and id == parts.first { source.seats } else { 0 }
   }
 
   prove every id, batch in ledger.batches.all {
     if source.from.part is none {
-      (batch.details.name.record == source.from.record) == (first <= id < end)
+      (batch.details.name.record == source.from.record) == (parts.first <= id < parts.end)
     }
   }
 }
