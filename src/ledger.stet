@@ -68,8 +68,8 @@ pub type Ledger {
   }
 
   claim every id, entry in @entries { entry.record.id == id and entry.has_batches(@batches.all) }
-  claim every _, entry in @entries {
-    not entry.is_known_uniform or entry.is_left_uniform(@batches, Picks())
+  claim every id, entry in @entries {
+    not entry.is_known_uniform or is_left_uniform(@batches, Picks(), id)
   }
 
   // The batches were made in order of date, up to the ledger's day.
@@ -212,7 +212,6 @@ fn Ledger.purchase(edit self, record: Record, purchase: Purchase) {
   claim if succeeds { @adds(old self, record) }
   claim succeeds == (old self).may_buy(purchase, record.day)
   claim if succeeds { @batches.live == (old @batches).live + [purchase.seats] }
-  claim every id, was in old @entries { @entries.get(id) == was }
 
   rights = Rights.new(@released_version(purchase.version, record.day))
   entitlement = Entitlement {
@@ -223,7 +222,7 @@ fn Ledger.purchase(edit self, record: Record, purchase: Purchase) {
   }
 
   @batches.purchase(purchase.seats, entitlement) catch _ { fail Refusal.too_many_seats }
-  proof fewer_stay_uniform(@batches, old @batches, Picks())
+  proof fewer_stay_uniform(@batches, old @batches, record.id)
   @entries[record.id] = Entry { record, first_batch: @batches.all.size - 1, parts: 1 }
 }
 
@@ -240,7 +239,6 @@ fn Ledger.convert(edit self, record: Record, base: Picks, conversion: Conversion
   claim if fails { identical(self, old self) }
   claim if succeeds { @adds(old self, record) }
   claim if succeeds { @batches.has_given_up(old @batches, base) }
-  claim every id, was in old @entries { @entries.get(id) == was }
 
   target = @released_version(conversion.version, record.day)
   holder = @entitlement(base.key_at(0)).holder
@@ -268,7 +266,7 @@ fn Ledger.convert(edit self, record: Record, base: Picks, conversion: Conversion
     follows(@batches.all[@batches.all.size - 1], @batches.all[source].details.rights, @vendors)
   }
 
-  proof fewer_stay_uniform(@batches, old @batches, base)
+  proof fewer_stay_uniform(@batches, old @batches, record.id)
   @entries[record.id] = Entry { record, first_batch: @batches.all.size - 1, parts: 1 }
 }
 
@@ -352,7 +350,6 @@ fn Ledger.change(edit self, record: Record, picks: Picks, change: Change) {
   claim if fails { identical(self, old self) }
   claim if succeeds { @adds(old self, record) }
   claim if succeeds { @batches.has_given_up(old @batches, picks) }
-  claim every id, was in old @entries { @entries.get(id) == was }
   claim @batches.total_live == (old @batches).total_live
 
   // Any of the batches may refuse the change, so all are worked out before one is split.
@@ -385,7 +382,7 @@ fn Ledger.change(edit self, record: Record, picks: Picks, change: Change) {
 
   first_batch = @batches.all.size
   @batches.split_each(parts)
-  proof fewer_stay_uniform(@batches, old @batches, picks)
+  proof fewer_stay_uniform(@batches, old @batches, record.id)
   @entries[record.id] = Entry { record, first_batch, parts: picks.size }
 }
 

@@ -133,8 +133,8 @@ fn Ledger.note_taken(edit self, sources: [Source], taker: Text) {
 
   for source in sources {
     invariant has_same_records(@entries, old @entries)
-    invariant every _, entry in @entries {
-      not entry.is_known_uniform or entry.is_left_uniform(@batches, Picks())
+    invariant every id, entry in @entries {
+      not entry.is_known_uniform or is_left_uniform(@batches, Picks(), id)
     }
 
     edit entry = @entries[source.from.record]

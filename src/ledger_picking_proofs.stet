@@ -81,17 +81,27 @@ spec fn Parts.is_true_to(self, batches: Batches<Entitlement>) -> Bool {
   not @is_known_uniform or are_uniform(batches, Picks(), @first, @end)
 }
 
-spec fn Entry.is_left_uniform(self, batches: Batches<Entitlement>, picks: Picks) -> Bool {
+// The same, for all the seats that go by a record's id.
+spec fn is_left_uniform(batches: Batches<Entitlement>, picks: Picks, record: Text) -> Bool {
   opaque
 
-  are_uniform(batches, picks, @first_batch, @first_batch + @parts)
+  every one, a in batches.all {
+    every other, b in batches.all {
+      if a.details.name.record == record
+          and b.details.name.record == record
+          and remains(batches, picks, one)
+          and remains(batches, picks, other) {
+        share_holder_and_product(batches.all, one, other)
+      }
+    }
+  }
 }
 
 // Whether each record that's named without a part is left with uniform seats.
 spec fn Ledger.leaves_uniform(self, picks: Picks, sources: [Source]) -> Bool {
   every source in sources {
-    @entries.get(source.from.record) is some(entry)
-      and (source.from.part is not none or entry.is_left_uniform(@batches, picks))
+    @entries.has(source.from.record)
+      and (source.from.part is not none or is_left_uniform(@batches, picks, source.from.record))
   }
 }
 
@@ -158,13 +168,13 @@ proof fn one_more_source(
 }
 
 // Taking seats away can't make those that are left differ.
-proof fn fewer_stay_uniform(now: Batches<Entitlement>, before: Batches<Entitlement>, picks: Picks) {
-  require now.extends(before) and now.has_given_up(before, picks)
+proof fn fewer_stay_uniform(now: Batches<Entitlement>, before: Batches<Entitlement>, taker: Text) {
+  require now.extends(before) and every id, had in before.live { now.live[id] <= had }
+  require every id in before.all.size..now.all.size { now.all[id].details.name.record == taker }
 
-  claim every entry: Entry {
-    if entry.first_batch + entry.parts <= before.all.size
-        and entry.is_left_uniform(before, Picks()) {
-      entry.is_left_uniform(now, Picks())
+  claim every record: Text {
+    if record != taker and is_left_uniform(before, Picks(), record) {
+      is_left_uniform(now, Picks(), record)
     }
   }
 }
@@ -178,7 +188,6 @@ proof fn still_uniform(
 ) {
   require now.adds(before, record) and now.batches.has_given_up(before.batches, picks)
   require before.leaves_uniform(picks, sources)
-  require every id, was in before.entries { now.entries.get(id) == was }
 
   claim now.leaves_uniform(Picks(), sources)
 
