@@ -110,6 +110,21 @@ test "installs are refused by a replay that would have refused them afresh" {
   expect of(respelled, built).sections.map(section => section.short) == [1]
 }
 
+test "spellings are compared with those that were added by hand, on either side" {
+  history = history_file.parse("2013-01-01 A purchase 10 Draw 2 for Acme")
+  var owned = ledger.replay(catalog_file.parse(catalog_text), history.records, day("2020-01-01"))
+  var installed = installs_file.parse("1 Draw 2 for Beta", owned, history.spellings)
+  owned.apply(history_file.parse("2019-01-01 S transfer 1 of A to BETA").records[0])
+  expect of(owned, installed) fails :misspelled("Beta")
+
+  // A holder that the history has in two spellings may be given in either.
+  owned.apply(history_file.parse("2019-01-01 T transfer 1 of A to Beta").records[0])
+  expect of(owned, installed).sections.map(section => section.short) == [0]
+
+  installed.add(owned, "ACME", VersionName { product: "Draw", version: "2" }, 1)
+  expect of(owned, installed) fails :misspelled("ACME")
+}
+
 data Replay { owned: Ledger, spellings: Spellings }
 
 // Replays a story on any day, with some of the corrections that a user might make to its files.
