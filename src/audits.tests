@@ -3,18 +3,19 @@ import ./catalog { Catalog, VersionName }
 import ./catalog_file
 import ./days
 import ./history_file
-import ./holders { Spellings }
+import ./holders { Misspelled }
 import ./installs_file
 import ./model { Story }
 import ./model_audit
 import ./model_files
+import ./records { History }
 import ./samples { catalog_text, day, picked }
 
 fn audited(terms: Str, history_text: Str, installs_text: Str) -> Audit {
   history = history_file.parse(history_text)
   vendors = catalog_file.parse("{catalog_text}\n{terms}")
-  owned = ledger.replay(vendors, history.records, day("2020-01-01"))
-  of(owned, installs_file.parse(installs_text, owned, history.spellings))
+  owned = ledger.replay(vendors, history, day("2020-01-01"))
+  of(owned, installs_file.parse(installs_text, owned))
 }
 
 test "a caller gets the sections and the spare seats as values" {
@@ -78,12 +79,12 @@ test "as many seats and installs as can be counted are paired" {
 
 test "installs keep their version when a forgotten release is listed first" {
   history = history_file.parse("2013-01-01 A purchase 10 Draw 2 for Acme")
-  owned = ledger.replay(catalog_file.parse(catalog_text), history.records, day("2020-01-01"))
+  owned = ledger.replay(catalog_file.parse(catalog_text), history, day("2020-01-01"))
   var installed = Installs.new()
   installed.add(owned, "Acme", VersionName { product: "Draw", version: "3" }, 10)
 
   vendors = catalog_file.parse("release Draw 0 2009-01-01\n{catalog_text}")
-  corrected = ledger.replay(vendors, history.records, owned.day)
+  corrected = ledger.replay(vendors, history, owned.day)
   found = of(corrected, installed).sections.map(section => {
     "{vendors.name(section.install.version)}: {section.installed} installed, {section.short} short"
   })
@@ -94,15 +95,15 @@ test "installs keep their version when a forgotten release is listed first" {
 test "installs are refused by a replay that would have refused them afresh" {
   history = history_file.parse("2013-01-01 A purchase 10 Draw 2 for Acme")
   vendors = catalog_file.parse(catalog_text)
-  owned = ledger.replay(vendors, history.records, day("2020-01-01"))
-  installed = installs_file.parse("1 Draw 4 for Beta", owned, history.spellings)
+  owned = ledger.replay(vendors, history, day("2020-01-01"))
+  installed = installs_file.parse("1 Draw 4 for Beta", owned)
   draw_4 = VersionName { product: "Draw", version: "4" }
   expect of(Ledger.new(vendors, day("2016-05-31")), installed) fails :not_released(draw_4)
   expect of(Ledger.new(Catalog.new(), owned.day), installed) fails :unknown_version(draw_4)
 
   later = history_file.parse("{each("2019", "2021")}-01-01 B purchase 1 Draw 4 for BETA")
-  respelled = ledger.replay(vendors, history.records + later.records, owned.day)
-  expect of(respelled, installed) fails :misspelled("Beta")
+  respelled = ledger.replay(vendors, History.by_hand(history.records + later.records), owned.day)
+  expect of(respelled, installed) fails Misspelled { holder: "Beta" }
 
   // `add` compares no spellings, so neither does the audit of what it built.
   var built = Installs.new()
@@ -112,23 +113,21 @@ test "installs are refused by a replay that would have refused them afresh" {
 
 test "spellings are compared with those that were added by hand, on either side" {
   history = history_file.parse("2013-01-01 A purchase 10 Draw 2 for Acme")
-  var owned = ledger.replay(catalog_file.parse(catalog_text), history.records, day("2020-01-01"))
-  var installed = installs_file.parse("1 Draw 2 for Beta", owned, history.spellings)
+  var owned = ledger.replay(catalog_file.parse(catalog_text), history, day("2020-01-01"))
+  var installed = installs_file.parse("1 Draw 2 for Beta", owned)
   owned.apply(history_file.parse("2019-01-01 S transfer 1 of A to BETA").records[0])
-  expect of(owned, installed) fails :misspelled("Beta")
+  expect of(owned, installed) fails Misspelled { holder: "Beta" }
 
   // A holder that the history has in two spellings may be given in either.
   owned.apply(history_file.parse("2019-01-01 T transfer 1 of A to Beta").records[0])
   expect of(owned, installed).sections.map(section => section.short) == [0]
 
   installed.add(owned, "ACME", VersionName { product: "Draw", version: "2" }, 1)
-  expect of(owned, installed) fails :misspelled("ACME")
+  expect of(owned, installed) fails Misspelled { holder: "ACME" }
 }
 
-data Replay { owned: Ledger, spellings: Spellings }
-
 // Replays a story on any day, with some of the corrections that a user might make to its files.
-fn draw_replay(edit rng: random.Rng, story: Story) -> Replay {
+fn draw_replay(edit rng: random.Rng, story: Story) -> Ledger {
   var vendors = model_files.catalog_text(story.world)
   for product in story.world.terms.keys() + ["Paint"] {
     for version in ["0", "00"] {
@@ -147,26 +146,19 @@ fn draw_replay(edit rng: random.Rng, story: Story) -> Replay {
     text += " for \"{holder}\""
   }
 
-  history = history_file.parse(text)
-  owned = ledger.replay(catalog_file.parse(vendors), history.records, rng.between(5, 45))
-  Replay { owned, spellings: history.spellings }
+  ledger.replay(catalog_file.parse(vendors), history_file.parse(text), rng.between(5, 45))
 }
 
 // Returns none if the installs are refused, whether as they're entered or as they're audited.
-fn outcome(text: Str, entered_for: Replay, audited_for: Replay) -> Audit? {
-  of(
-    audited_for.owned,
-    installs_file.parse(text, entered_for.owned, entered_for.spellings),
-  ) catch _ {
-    return none
-  }
+fn outcome(text: Str, entered_for: Ledger, audited_for: Ledger) -> Audit? {
+  of(audited_for, installs_file.parse(text, entered_for)) catch _ { return none }
 }
 
 test "installs from another replay get the same audit or refusal as if entered afresh" (seed: u64) {
   var rng = random.stream(seed, 1)
   for story in model.random_stories(seed) {
     first = draw_replay(edit rng, story)
-    copies = model_audit.draw_installs(edit rng, story, first.owned.day)
+    copies = model_audit.draw_installs(edit rng, story, first.day)
     var text = model_files.installs_text(story.world, copies)
     if rng.below(4) == 0 { text += "\n1 Paint 0 for Gamma" }
     if outcome(text, first, first) is none { continue }

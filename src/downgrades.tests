@@ -1,6 +1,7 @@
 import ./catalog_file
 import ./history_file
 import ./model { random_stories }
+import ./records { History }
 import ./reports { Filter }
 import ./samples { day }
 
@@ -16,7 +17,7 @@ const releases = """
 // Returns what the history's last batch gains on 2025-06-01.
 fn gained(terms: Str, history: Str) -> Text {
   vendors = catalog_file.parse("{releases}\ndowngrade Draw {terms}")
-  owned = ledger.replay(vendors, history_file.parse(history).records, day("2025-06-01"))
+  owned = ledger.replay(vendors, history_file.parse(history), day("2025-06-01"))
   of(owned, owned.batches.all.size - 1).map(version => vendors.name(version).version).join(" ")
 }
 
@@ -63,7 +64,7 @@ test "downgrade rights change nothing in the reports but their own line" (seed: 
     var world = copy story.world
     world.downgrades.clear()
     with_rights = story.ledger
-    without = ledger.replay(world.catalog(), story.accepted(), with_rights.day)
+    without = ledger.replay(world.catalog(), History.by_hand(story.accepted()), with_rights.day)
     expect reports.seats(with_rights, Filter {}) == reports.seats(without, Filter {})
     expect reports.options(with_rights, Filter {}) == reports.options(without, Filter {})
     expect reports.proofs(with_rights, Filter {})

@@ -3,14 +3,7 @@ import ./days { Day }
 import ./holders { Spellings }
 import ./lines { Words }
 import ./records {
-  Action, BatchName, Conversion, ConversionKind, Purchase, Record, Source, Sources,
-}
-
-// `line_numbers` says where each of the records was written.
-pub data History {
-  records: List<Record> = [],
-  line_numbers: List<Int> = [],
-  spellings: Spellings = Spellings.new(),
+  Action, BatchName, Conversion, ConversionKind, History, Purchase, Record, Source, Sources,
 }
 
 pub fn parse(text: Str) -> History {
@@ -31,22 +24,22 @@ pub fn parse(text: Str) -> History {
     }
   }
 
-  var history = History {}
+  var found = List<Record>(), line_numbers = List<Int>(), spellings = Spellings.new()
   lines.for_each(text, (line_number, edit words) => {
-    invariant every record in history.records {
-      if record.action.holder() is some(holder) { history.spellings.is_first(holder) }
+    invariant every record in found {
+      if record.action.holder() is some(holder) { spellings.is_first(holder) }
     }
 
     day = words.day()
     id = words.name("the record's id")
     action = read_action(edit words)
     words.end()
-    if action.holder() is some(holder) { history.spellings.add(holder, line_number) }
-    history.records.push(Record { day, id, action })
-    history.line_numbers.push(line_number)
+    if action.holder() is some(holder) { spellings.add(holder, line_number) }
+    found.push(Record { day, id, action })
+    line_numbers.push(line_number)
   })
 
-  history
+  History { records: found, line_numbers, spellings: Frozen.of(spellings) }
 }
 
 fn read_action(edit words: Words) -> Action {

@@ -1,7 +1,7 @@
 // The copies that are installed, added up by holder and version.
 import ./batches { Seats }
 import ./catalog { Version, VersionName }
-import ./holders
+import ./holders { Spellings }
 import ./ledger { Ledger }
 import ./records { Refusal }
 
@@ -14,11 +14,16 @@ pub data Install { holder: Text, version: Version }
 pub type Installs {
   pub readonly counts: Map<NamedInstall, Seats> = Map(),
   total: Int = 0,
-  is_from_file: Bool,  // if so, its holders have to be spelled as in the history
+  spellings: Spellings? = none,  // the holders, for installs that were read from a file
 }
   claim @total == @counts.values().sum()
 
-pub fn Installs.new(is_from_file: Bool = false) -> Installs { Installs { is_from_file } }
+pub fn Installs.new() -> Installs { Installs {} }
+
+// Keeps a file's spellings, to compare with those of each history that it's audited against.
+pub fn Installs.with_spellings(take self, take spellings: Spellings) -> Installs {
+  Installs { ..self, spellings }
+}
 
 // Adds copies of a version, which has to be out on the ledger's day. The holder needn't have seats.
 pub fn Installs.add(edit self, ledger: Ledger, holder: Str, name: VersionName, count: Seats)
@@ -39,11 +44,12 @@ pub fn Installs.add(edit self, ledger: Ledger, holder: Str, name: VersionName, c
   @total = @total.checked_add(count) else fail Refusal.too_many_seats
   named = NamedInstall { holder, version: name }
   @counts[named] = (@counts.get(named) else 0) + count
+  if edit @spellings is some(own) { own.add_by_hand(holder) }
 }
 
 // Returns the counts by a ledger's versions. It needn't be the ledger that they were entered for,
 // so this fails if that one would have refused them.
-pub fn Installs.counts_for(self, ledger: Ledger) -> Map<Install, Seats> fails Refusal {
+pub fn Installs.counts_for(self, ledger: Ledger) -> Map<Install, Seats> {
   claim succeeds == @suit(ledger)
   claim if succeeds { result.size == @counts.size }
   claim if succeeds {
@@ -67,18 +73,8 @@ pub fn Installs.counts_for(self, ledger: Ledger) -> Map<Install, Seats> fails Re
     found[Install { holder: named.holder, version }] = @counts.value_at(at)
   }
 
-  if @is_from_file and @misspelled(ledger) is some(holder) { fail Refusal.misspelled(holder) }
+  if @spellings is some(own) { own.check_against(ledger.spellings.value) }
   found
-}
-
-// Returns a holder that the ledger's history has only in another spelling.
-fn Installs.misspelled(self, ledger: Ledger) -> Text? {
-  known = ledger.holders()
-  strangers =
-    @counts.filter_map((named, _) => if known.has(named.holder) { none } else { named.holder })
-  if strangers.is_empty() { return none }
-  keys = Set.of(known.map(holder => holders.key(holder)))
-  strangers.first_where(holder => keys.has(holders.key(holder)))
 }
 
 pub spec fn Installs.count(self, named: NamedInstall) -> Int {
@@ -88,7 +84,7 @@ pub spec fn Installs.count(self, named: NamedInstall) -> Int {
 // Whether a ledger has all of these versions out, and no other spelling of a file's holders.
 pub spec fn Installs.suit(self, ledger: Ledger) -> Bool {
   (every named, _ in @counts { is_out(ledger, named.version) })
-    and (not @is_from_file or @misspelled(ledger) is none)
+    and (@spellings is not some(own) or own.follows(ledger.spellings.value))
 }
 
 spec fn is_out(ledger: Ledger, name: VersionName) -> Bool {

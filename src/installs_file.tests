@@ -10,8 +10,8 @@ const history_text = """
 // Returns the totals, or else the problems.
 fn outcome(text: Str, on: Str = "2016-06-01") -> List<Text> {
   history = history_file.parse(history_text)
-  owned = ledger.replay(catalog_file.parse(catalog_text), history.records, day(on))
-  installed = parse(text, owned, history.spellings) catch e {
+  owned = ledger.replay(catalog_file.parse(catalog_text), history, day(on))
+  installed = parse(text, owned) catch e {
     return e.problems.map(problem => "{problem.line_number}: {problem.message}")
   }
 

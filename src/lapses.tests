@@ -1,7 +1,7 @@
 import ./catalog_file
 import ./history_file
 import ./model { Seat, Story, random_stories }
-import ./records { Action, Conversion, Purchase, Record, Source, Sources }
+import ./records { Action, Conversion, History, Purchase, Record, Source, Sources }
 import ./samples { day, replayed }
 import ./worlds { World }
 
@@ -69,7 +69,7 @@ test "an upgrade is offered from the day that its target comes out" {
 
 fn with_paths(paths: Str, history: Str, on: Str) -> Ledger {
   vendors = catalog_file.parse("{samples.catalog_text}\n{paths}")
-  ledger.replay(vendors, history_file.parse(history).records, day(on))
+  ledger.replay(vendors, history_file.parse(history), day(on))
 }
 
 test "an offer that two paths make lasts until the later one closes" {
@@ -242,7 +242,7 @@ test "the lapses, their options and their dates are exactly the model's" (seed: 
 }
 
 fn ledger_on(story: Story, today: Day) -> Ledger {
-  ledger.replay(story.world.catalog(), story.accepted(), today)
+  ledger.replay(story.world.catalog(), History.by_hand(story.accepted()), today)
 }
 
 test "an option can still be taken on its last day, and a gap can't be paid for later" (seed: u64) {

@@ -6,12 +6,13 @@ import ./catalog { Catalog, Version, VersionName }
 import ./conversions
 import ./coverage { Coverage }
 import ./days { Day, Period }
+import ./holders { Spellings }
 import ./maintenance
 import ./provenance {
   begins_on, follows, inherits, is_changed_from, is_made_by, is_open_to, keeps_shared_days,
 }
 import ./records {
-  BatchName, Change, Conversion, LeftOut, Purchase, Record, Refusal, Shortage, Source,
+  BatchName, Change, Conversion, History, LeftOut, Purchase, Record, Refusal, Shortage, Source,
 }
 import ./rights { Rights }
 
@@ -33,6 +34,7 @@ pub type Ledger {
   pub readonly day: Day,
   pub readonly batches: Batches<Entitlement>,
   pub readonly left_out: LeftOut?,  // the records of its history that are dated after `day`
+  pub readonly spellings: Frozen<Spellings>,  // the holders of all its records, and of those too
   entries: Map<Text, Entry> = Map(),
 }
   // A seat's license changes only in a conversion that its vendor offered that day, at that ratio.
@@ -78,55 +80,65 @@ pub type Ledger {
       and (id == 0 or @batches.all[id - 1].details.since <= batch.details.since)
   }
 
-// `index` is the record's position in the list that was given to `replay`.
+// `index` is the record's position in the history that was given to `replay`.
 pub data RefusedRecord { index: Int, reason: Refusal }
 pub data BadHistory { refused: List<RefusedRecord> }
 
 // Applies the records dated up to `day`, by date and then in the order given. If any is refused, it
 // fails with all that were, since a ledger that skipped a transfer would show seats that are gone.
-pub fn replay(take vendors: Catalog, history: [Record], day: Day) -> Ledger {
+pub fn replay(take vendors: Catalog, history: History, day: Day) -> Ledger {
   claim if succeeds { identical(result.vendors, old vendors) and result.day == day }
-  claim if succeeds { result.left_out == records.left_out(history, day) }
+  claim if succeeds { result.left_out == records.left_out(history.records, day) }
+  claim if succeeds { identical(result.spellings, history.spellings) }
 
   // The ledger has every record up to the day, and no others.
   claim if succeeds {
-    every record in history {
+    every record in history.records {
       if record.day <= day { result.accepted(record.id) == record }
     }
   }
 
   claim if succeeds {
     every id: Text {
-      if result.accepted(id) is some(record) { history.has(record) and record.day <= day }
+      if result.accepted(id) is some(record) { history.records.has(record) and record.day <= day }
     }
   }
 
   // So each batch, and each purchase that a proof ends at, is what a record of the history says.
   claim if succeeds {
     every batch in result.batches.all {
-      any record in history { is_made_by(batch, record, result.vendors) }
+      any record in history.records { is_made_by(batch, record, result.vendors) }
     }
   }
 
-  var order = List.filled_by(history.size, index => index)
-  order.retain(index => history[index].day <= day)
-  order.sort_by_int(index => history[index].day)
+  var order = List.filled_by(history.records.size, index => index)
+  order.retain(index => history.records[index].day <= day)
+  order.sort_by_int(index => history.records[index].day)
 
-  var ledger = Ledger.new(vendors, day, records.left_out(history, day))
+  var ledger = Ledger {
+    ..Ledger.new(vendors, day),
+    left_out: records.left_out(history.records, day),
+    spellings: history.spellings,
+  }
+
   var refused = List<RefusedRecord>()
   for done, index in order {
-    invariant refused.size > 0
-      or every earlier in order[..done] { ledger.accepted(history[earlier].id) == history[earlier] }
+    invariant refused.size > 0 or every earlier in order[..done] {
+      ledger.accepted(history.records[earlier].id) == history.records[earlier]
+    }
 
-    ledger.apply(history[index]) catch reason { refused.push(RefusedRecord { index, reason }) }
+    ledger.enter(history.records[index]) catch reason {
+      refused.push(RefusedRecord { index, reason })
+    }
   }
 
   if not refused.is_empty() { fail BadHistory { refused } }
   ledger
 }
 
-pub fn Ledger.new(take vendors: Catalog, day: Day, take left_out: LeftOut? = none) -> Ledger {
-  Ledger { vendors, day, batches: Batches.new(), left_out }
+pub fn Ledger.new(take vendors: Catalog, day: Day) -> Ledger {
+  spellings = Frozen.of(Spellings.new())
+  Ledger { vendors, day, batches: Batches.new(), left_out: none, spellings }
 }
 
 // Adds a record, which can't be dated before the previous one or after the ledger's day.
@@ -152,6 +164,17 @@ pub fn Ledger.apply(edit self, record: Record) fails Refusal {
     }
   }
 
+  @enter(record)
+  if record.action.holder() is some(holder) {
+    @spellings.edit_value(spellings => spellings.add_by_hand(holder))
+  }
+}
+
+// Does all of `apply` but add the record's holder, which a replay already has from its history.
+fn Ledger.enter(edit self, record: Record) fails Refusal {
+  claim if fails { identical(self, old self) }
+  claim if succeeds { @adds(old self, record) }
+
   if not @latest_day() <= record.day <= @day { fail Refusal.out_of_order }
   if @entries.has(record.id) { fail Refusal.repeated_id }
 
@@ -168,14 +191,6 @@ pub fn Ledger.apply(edit self, record: Record) fails Refusal {
 }
 
 pub fn Ledger.entitlement(self, id: BatchId) -> read Entitlement { @batches.all[id].details }
-
-// Returns every holder that its history names, even in the records that are left out.
-pub fn Ledger.holders(self) -> Set<Text> {
-  var named = Set<Text>()
-  for batch in @batches.all { named.add(batch.details.holder) }
-  if @left_out is some(later) { named.add_all(later.holders) }
-  named
-}
 
 // Returns the record that made a batch.
 pub fn Ledger.record(self, id: BatchId) -> read Record {

@@ -276,7 +276,7 @@ test "a conversion is refused if there would be too many seats, and keeps its ba
   vendors =
     catalog_file.parse("{samples.catalog_text}\npath Draw 1 to Suite X at 1:{Int.max_value()}")
   history = history_file.parse(bought + "2015-01-01 T trade-in 1 of A to {Int.max_value()} Suite X")
-  var ledger = replay(vendors, history.records[..1], samples.day("2020-01-01"))
+  var ledger = replay(vendors, History.by_hand(history.records[..1]), samples.day("2020-01-01"))
   expect ledger.apply(history.records[1]) fails :too_many_seats
   expect ledger.batches.live == [10]
 }

@@ -5,7 +5,6 @@ import time
 import ./audits
 import ./catalog_file
 import ./history_file
-import ./holders { Spellings }
 import ./installs { Installs }
 import ./installs_file
 import ./ledger { Ledger }
@@ -51,7 +50,7 @@ fn bad_input(file: cli.File, problems: [LineProblem]) -> Failure {
   )
 }
 
-fn load(query: Query) -> (Ledger, Spellings) {
+fn load(query: Query) -> Ledger {
   vendors = catalog_file.parse(read(query.catalog)) catch BadFile(e) {
     fail bad_input(query.catalog, e.problems)
   }
@@ -61,7 +60,7 @@ fn load(query: Query) -> (Ledger, Spellings) {
   }
 
   day = (query.on else time.date(Clock.now())).day_number()
-  owned = ledger.replay(vendors, history.records, day) catch e {
+  ledger.replay(vendors, history, day) catch e {
     problems = e.refused.map(refused => LineProblem {
       line_number: history.line_numbers[refused.index],
       message: "{history.records[refused.index].id} is refused: {refused.reason}",
@@ -69,8 +68,6 @@ fn load(query: Query) -> (Ledger, Spellings) {
 
     fail bad_input(query.history, problems)
   }
-
-  (owned, take history.spellings)
 }
 
 fn filter_for(query: Query, owned: Ledger, installed: Installs) -> Filter {
@@ -89,13 +86,13 @@ fn filter_for(query: Query, owned: Ledger, installed: Installs) -> Filter {
 }
 
 fn answer(query: Query, report: fn(Ledger, Filter) -> Text) -> Answer {
-  (owned, _) = load(query)
+  owned = load(query)
   Answer { text: report(owned, filter_for(query, owned, Installs.new())) }
 }
 
 fn audit(query: Query, file: cli.File) -> Answer {
-  (owned, spellings) = load(query)
-  installed = installs_file.parse(read(file), owned, spellings) catch BadFile(e) {
+  owned = load(query)
+  installed = installs_file.parse(read(file), owned) catch BadFile(e) {
     fail bad_input(file, e.problems)
   }
 

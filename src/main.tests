@@ -88,7 +88,7 @@ fn damaged(original: Str, position: u16, new_byte: u8?) -> Text {
 
 fn all_reports(catalog_text: Str, history_text: Str) -> Text {
   vendors = catalog_file.parse(catalog_text)
-  owned = ledger.replay(vendors, history_file.parse(history_text).records, 20_240)
+  owned = ledger.replay(vendors, history_file.parse(history_text), 20_240)
   reports.seats(owned, Filter {})
     + reports.proofs(owned, Filter {})
     + reports.options(owned, Filter {})
@@ -104,8 +104,8 @@ test "damaged input doesn't crash or hang the program" (position: u16, new_byte:
 test "a damaged file of installs doesn't crash or hang an audit" (position: u16, new_byte: u8?) {
   vendors = catalog_file.parse(example.catalog + "downgrade Draw any")
   history = history_file.parse(example.history)
-  owned = ledger.replay(vendors, history.records, 20_240)
+  owned = ledger.replay(vendors, history, 20_240)
   text = damaged(example.installs, position, new_byte)
-  installed = installs_file.parse(text, owned, history.spellings) catch _ { return }
+  installed = installs_file.parse(text, owned) catch _ { return }
   expect reports.audit(owned, audits.of(owned, installed), Filter {}).starts_with("Audit on ")
 }

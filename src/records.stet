@@ -2,7 +2,20 @@
 import ./batches { Ratio, Seats }
 import ./catalog { VersionName }
 import ./days { Day }
+import ./holders { Spellings }
 import ./maintenance { Maintenance, MaintenanceProblem }
+
+// `line_numbers` says where each record was written, and is empty if they came from no file.
+pub data History { records: List<Record>, line_numbers: List<Int>, spellings: Frozen<Spellings> }
+
+pub fn History.by_hand(take records: List<Record>) -> History {
+  var spellings = Spellings.new()
+  for record in records {
+    if record.action.holder() is some(holder) { spellings.add_by_hand(holder) }
+  }
+
+  History { records, line_numbers: [], spellings: Frozen.of(spellings) }
+}
 
 // One document, such as a purchase order or a contract. The seats that it makes or touches go by
 // its id from then on, until a later record takes them.
@@ -63,7 +76,7 @@ pub data Source { seats: Seats, from: BatchName }
 pub type Sources = List<Source> where it.size > 0
 
 // The records of a history that are dated after some day.
-pub data LeftOut { count: Int, latest: Record, holders: Set<Text> }
+pub data LeftOut { count: Int, latest: Record }
 
 pub fn left_out(history: [Record], day: Day) -> LeftOut? {
   claim (result is none) == every record in history { record.day <= day }
@@ -83,12 +96,7 @@ pub fn left_out(history: [Record], day: Day) -> LeftOut? {
   last_day = try history.map(record => record.day).max()
   if last_day <= day { return none }
   latest = try history.last_where(record => record.day == last_day)
-  var holders = Set<Text>()
-  for record in history {
-    if record.day > day and record.action.holder() is some(holder) { holders.add(holder) }
-  }
-
-  LeftOut { count: history.count(record => record.day > day), latest, holders }
+  LeftOut { count: history.count(record => record.day > day), latest }
 }
 
 pub type Refusal =
@@ -108,7 +116,6 @@ pub type Refusal =
   | wrong_count(base: Int, seats: Seats, offered: List<Ratio>)
   | no_maintenance
   | partly_maintained(uncovered: BatchName)
-  | misspelled(holder: Text)
 
 // `taken_by` has the latest few records that took seats from the same one.
 pub data Shortage { wanted: Source, left: Int, taken_by: List<Text> }
@@ -137,8 +144,6 @@ Refusal is Shown {
         "none of its base seats is covered that day, so there's no maintenance to keep"
       :partly_maintained(uncovered) =>
         "{uncovered} isn't covered that day, so it can't share the other base seats' maintenance"
-      :misspelled(holder) =>
-        "\"{holder}\" differs only in case or spaces from a holder of the history"
     }
   }
 }

@@ -23,7 +23,7 @@ pub const catalog_text = """
 pub fn day(date: Str) -> Day { days.parse(date) else panic("{date} isn't a date") }
 
 pub fn replayed(history: Str, on: Str = "2020-01-01") -> Ledger {
-  ledger.replay(catalog_file.parse(catalog_text), history_file.parse(history).records, day(on))
+  ledger.replay(catalog_file.parse(catalog_text), history_file.parse(history), day(on))
 }
 
 pub fn picked(take pairs: List<(BatchId, Seats)>) -> Picks { Map.of_pairs(pairs) }
