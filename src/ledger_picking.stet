@@ -68,8 +68,10 @@ fn Ledger.take_in_order(self, edit picks: Picks, parts: Parts, source: Source) {
     invariant @has_more_of(picks, old picks, source.from, source.seats - needed)
     invariant is_topped_up(picks, old picks, parts.first, id, source.seats - needed)
 
+    live = @batches.live[id]
+    if live == 0 { continue }      // There may be thousands of these, so they're skipped cheaply.
     picked = picks.get(id) else 0  // A record may name the same batch twice.
-    more = min(needed, @batches.live[id] - picked)
+    more = min(needed, live - picked)
     if more > 0 {
       picks[id] = picked + more
       needed -= more
