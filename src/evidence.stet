@@ -1,11 +1,9 @@
 // Finds the documents that prove a batch's rights.
 import ./batches { BatchId }
-import ./catalog { Reinstatement, Version }
+import ./catalog { Version }
 import ./conversions
 import ./ledger { Ledger }
-import ./maintenance
 import ./payments
-import ./records { Record }
 
 // A permitted version, and the batches whose records gave the right to it, in the order they were
 // made. That's one purchase or conversion for the licensed version. For any other, it's the
@@ -98,8 +96,8 @@ fn licensor(ledger: Ledger, id: BatchId) -> BatchId {
 spec fn credits_who_paid(ledger: Ledger, id: BatchId, grant: Grant) -> Bool {
   if not ledger.vendors.has(grant.version) { return false }
   day = ledger.vendors.release_day(grant.version)
-  payments.is_paid_by(ledger, id, day, grant.by) and every by in grant.by {
-    payments.paid(ledger, by, day) and payments.has_day_from(ledger, id, day, by)
+  payments.paid_for_all(ledger, id, day, grant.by) and every by in grant.by {
+    payments.paid(ledger, by, day) and payments.paid_for_some(ledger, id, day, by)
   }
 }
 
@@ -114,7 +112,7 @@ spec fn is_traced(ledger: Ledger, id: BatchId, by: BatchId, version: Version) ->
 
 proof fn payer_is_traced(ledger: Ledger, id: BatchId, payer: BatchId, version: Version) {
   require ledger.vendors.has(version) and is_of_product(ledger, id, version)
-  require payments.has_day_from(ledger, id, ledger.vendors.release_day(version), payer)
+  require payments.paid_for_some(ledger, id, ledger.vendors.release_day(version), payer)
 
   claim is_traced(ledger, id, payer, version)
   decreases id
@@ -131,7 +129,7 @@ proof fn payer_is_traced(ledger: Ledger, id: BatchId, payer: BatchId, version: V
 
   prove every source, _ in ledger.batches.all[id].taken {
     if ledger.batches.all[id].origin is :split
-        and payments.has_day_from(ledger, source, day, payer) {
+        and payments.paid_for_some(ledger, source, day, payer) {
       is_traced(ledger, source, payer, version)
     }
   } by {
@@ -147,7 +145,7 @@ pub spec fn gives(ledger: Ledger, id: BatchId, version: Version) -> Bool {
     :purchase(purchase) => ledger.vendors.is_named(version, purchase.version)
     :convert(_, conversion) => ledger.vendors.is_named(version, conversion.version)
     :change(_, _) => ledger.vendors.has(version)
-      and pays_for(
+      and payments.could_have_paid(
         record,
         ledger.vendors.release_day(version),
         ledger.vendors.terms(batch.details.rights.license),
@@ -181,86 +179,4 @@ pub fn base_version(ledger: Ledger, id: BatchId, source: BatchId) -> Version {
   }) else panic("a conversion is only accepted along an open path")
 
   Version { product: rights.license.product, rank: used.from_rank }
-}
-
-// Whether a batch's seats went through a contract or a reinstatement that paid for `day`, and since
-// then through no lapse on or before that day. Any conversion since then kept maintenance, is dated
-// by that day, and took only seats that it was paid for. This reads only the records, and none of
-// the coverage that the ledger worked out.
-pub spec fn is_paid_for(ledger: Ledger, id: BatchId, day: Int) -> Bool {
-  decreases max(id, 0)
-
-  batch = ledger.batches.all.get(id) else return false
-  record = ledger.accepted(batch.details.name.record) else return false
-  if record.action is :convert(_, conversion) {
-    return conversion.keeps_maintenance
-      and record.day <= day
-      and batch.taken.size > 0
-      and every source, _ in batch.taken { 0 <= source < id and is_paid_for(ledger, source, day) }
-  }
-
-  :change(_, change) = record.action else return false
-  if change is :maintenance(:lapse) and record.day <= day { return false }
-  pays_for(record, day, ledger.vendors.terms(batch.details.rights.license))
-    or any source, _ in batch.taken { 0 <= source < id and is_paid_for(ledger, source, day) }
-}
-
-// Whether a record is a contract that ran on `day`, or a reinstatement that could reach it.
-pub spec fn pays_for(record: Record, day: Int, terms: Reinstatement) -> Bool {
-  match record.action {
-    :change(_, :maintenance(:contract(until))) => record.day <= day <= until
-    :change(_, :maintenance(:reinstate(until))) =>
-      day <= until and maintenance.reaches_back(terms, record.day, day)
-    else => false
-  }
-}
-
-// No seat is covered on a day that nobody paid for.
-pub proof fn covered_days_were_paid_for(ledger: Ledger, id: BatchId, day: Int) {
-  require 0 <= id < ledger.batches.all.size
-  require ledger.batches.all[id].details.rights.coverage.covers(day)
-
-  claim is_paid_for(ledger, id, day)
-  decreases id
-
-  prove every source, _ in ledger.batches.all[id].taken {
-    if ledger.batches.all[source].details.rights.coverage.covers(day) {
-      is_paid_for(ledger, source, day)
-    }
-  } by {
-    covered_days_were_paid_for(ledger, source, day)
-  }
-}
-
-// Returns the day of the purchase or the conversion that gave a batch its license.
-pub spec fn licensed_on(ledger: Ledger, id: BatchId) -> Int {
-  decreases max(id, 0)
-
-  batch = ledger.batches.all.get(id) else return 0
-  if batch.origin is :split and batch.taken.size > 0 and 0 <= batch.taken.key_at(0) < id {
-    licensed_on(ledger, batch.taken.key_at(0))
-  } else {
-    batch.details.since
-  }
-}
-
-// Whatever is kept or reinstated, maintenance grants nothing that came out before the license.
-pub proof fn cover_begins_with_the_license(ledger: Ledger, id: BatchId, day: Int) {
-  require 0 <= id < ledger.batches.all.size
-
-  claim licensed_on(ledger, id) <= ledger.batches.all[id].details.since
-  claim if ledger.batches.all[id].details.rights.coverage.covers(day) {
-    licensed_on(ledger, id) <= day
-  }
-
-  decreases id
-
-  batch = ledger.batches.all[id]
-  if batch.origin is :split {
-    source = batch.taken.key_at(0)
-    cover_begins_with_the_license(ledger, source, day)
-    if ledger.batches.all[source].details.rights.coverage.periods.first() is some(period) {
-      cover_begins_with_the_license(ledger, source, period.last)
-    }
-  }
 }

@@ -4,7 +4,7 @@ import ./catalog { VersionName }
 import ./days
 import ./holdings
 import ./model { Story, after, random_stories }
-import ./records { Action, BatchName, Conversion, Purchase, Source }
+import ./records { Action, BatchName, Conversion, Purchase, Record, Source }
 import ./reports { Filter }
 import ./samples { replayed }
 import ./worlds { Launch, Route, World }

@@ -61,8 +61,8 @@ pub spec fn is_allowed(
   }
 }
 
-// Whether an event on `day` pays for the day `other`, of seats that had this coverage.
-pub spec fn pays_for(coverage: Coverage, event: Maintenance, day: Day, other: Int) -> Bool {
+// Whether the term of an event on `day` spans the day `other`, for seats that had this coverage.
+pub spec fn spans(coverage: Coverage, event: Maintenance, day: Day, other: Int) -> Bool {
   match event {
     :contract(until) => day <= other <= until
     :reinstate(until) => other <= until and every period in coverage.periods { period.last < other }
@@ -70,11 +70,11 @@ pub spec fn pays_for(coverage: Coverage, event: Maintenance, day: Day, other: In
   }
 }
 
-// Whether `after` has just the days that the event pays for, and those of `before` that it leaves.
+// Whether `after` has just the days that the event spans, and those of `before` that it leaves.
 pub spec fn leads_to(before: Coverage, event: Maintenance, day: Day, after: Coverage) -> Bool {
   every other: Int {
     after.covers(other)
-      == (pays_for(before, event, day, other)
+      == (spans(before, event, day, other)
         or (before.covers(other) and (event is not :lapse or other < day)))
   }
 }
