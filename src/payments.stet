@@ -1,7 +1,7 @@
 // Finds the contracts and reinstatements that paid for one of a batch's covered days.
 part payments_proofs
 
-import ./batches { BatchId }
+import ./batches { BatchId, Picks }
 import ./catalog { Reinstatement }
 import ./days { Day }
 import ./ledger { Ledger }
@@ -18,83 +18,9 @@ pub fn payers(ledger: Ledger, id: BatchId, day: Day) -> List<BatchId> {
   }
 
   start = first_with_day(ledger, id, day)
-  if ledger.batches.all[start].taken.size == 1 {
-    prove if is_covered(ledger, id, day) {
-      paid_for_all(ledger, id, day, [start]) and paid(ledger, start, day)
-    } by {
-      payers_paid_for_all(ledger, id, day, [start])
-      payer_paid(ledger, id, day, start)
-    }
-
-    return [start]
-  }
-
-  // Taking the latest batch first brings together all the ways that lead to the same one.
-  var found = List<BatchId>(), pending = Heap<BatchId>()
-  pending.push(start, is_later)
-  while not pending.is_empty() {
-    invariant if is_covered(ledger, id, day) {
-      every other in pending.items() { is_covered(ledger, other, day) }
-    }
-
-    invariant if is_covered(ledger, id, day) {
-      every payer: BatchId {
-        paid_for_some(ledger, id, day, payer)
-          == (found.has(payer) or paid_for_some_of(ledger, pending.items(), day, payer))
-      }
-    }
-
-    spec before = pending.items()
-    step = pending.pop(is_later) else panic("it isn't empty")
-    spec rest = pending.items()
-    prove every payer: BatchId {
-      paid_for_some_of(ledger, before, day, payer)
-        == (paid_for_some(ledger, step, day, payer) or paid_for_some_of(ledger, rest, day, payer))
-    }
-
-    if pending.peek() == step { continue }
-
-    // A conversion keeps only days that all of its sources had, so the first speaks for the rest.
-    taken = ledger.batches.all[step].taken
-    if ledger.entitlement(taken.key_at(0)).rights.coverage.covers(day) {
-      prove if is_covered(ledger, step, day) {
-        every source, _ in taken { is_covered(ledger, source, day) }
-      }
-
-      for source, _ in taken {
-        invariant every other: BatchId {
-          pending.items().has(other)
-            == (rest.has(other) or (taken.has(other) and not _rest.has(other)))
-        }
-
-        pending.push(source, is_later)
-      }
-
-      proof sources_stand_in(ledger, step, day, rest, pending.items())
-    } else {
-      prove every payer: BatchId {
-        if is_covered(ledger, step, day) {
-          paid_for_some(ledger, step, day, payer) == (payer == step)
-        }
-      }
-
-      found.push(step)
-    }
-  }
-
-  found.reverse()
-  prove if is_covered(ledger, id, day) {
-    found.size > 0 and paid_for_all(ledger, id, day, found)
-  } by {
-    payers_paid_for_all(ledger, id, day, found)
-  }
-
-  prove every payer in found {
-    if is_covered(ledger, id, day) { paid(ledger, payer, day) }
-  } by {
-    payer_paid(ledger, id, day, payer)
-  }
-
+  is_pool = ledger.batches.all[start].taken.size != 1
+  found: List<BatchId> = if is_pool { payers_of_pool(ledger, start, day) } else { [start] }
+  proof payers_suffice(ledger, id, day, found)
   found
 }
 
@@ -108,12 +34,70 @@ fn first_with_day(ledger: Ledger, id: BatchId, day: Day) -> BatchId {
   while ledger.batches.all[earliest].taken.size == 1 {
     invariant if is_covered(ledger, id, day) { has_same_payers(ledger, id, earliest, day) }
 
-    source = ledger.batches.all[earliest].taken.key_at(0)
-    if not ledger.entitlement(source).rights.coverage.covers(day) { break }
-    earliest = source
+    if gained_day(ledger, earliest, day) { break }
+    earliest = ledger.batches.all[earliest].taken.key_at(0)
   }
 
   earliest
+}
+
+// Taking the latest batch first brings together all the ways that lead to the same one.
+fn payers_of_pool(ledger: Ledger, pool: BatchId, day: Day) -> List<BatchId> {
+  claim are_payers(ledger, pool, day, result)
+
+  var found = List<BatchId>(), pending = Heap<BatchId>()
+  pending.push(pool, is_later)
+  while not pending.is_empty() {
+    invariant lead_to_payers(ledger, pool, day, found, pending.items())
+
+    spec before = pending.items()
+    step = pending.pop(is_later) else panic("it isn't empty")
+    spec rest = pending.items()
+    prove every payer: BatchId {
+      paid_for_some_of(ledger, before, day, payer)
+        == (paid_for_some(ledger, step, day, payer) or paid_for_some_of(ledger, rest, day, payer))
+    }
+
+    if pending.peek() == step { continue }
+    if gained_day(ledger, step, day) {
+      found.push(step)
+    } else {
+      push_all(edit pending, ledger.batches.all[step].taken)
+      proof sources_stand_in(ledger, step, day, rest, pending.items())
+    }
+  }
+
+  found.reverse()
+  found
+}
+
+// Whether a batch that has the day got it from its own record. A conversion keeps only days that
+// all of its sources had, so the first speaks for the rest.
+fn gained_day(ledger: Ledger, id: BatchId, day: Day) -> Bool {
+  claim if is_covered(ledger, id, day) {
+    if result {
+      every payer: BatchId { paid_for_some(ledger, id, day, payer) == (payer == id) }
+    } else {
+      every source, _ in ledger.batches.all[id].taken { is_covered(ledger, source, day) }
+    }
+  }
+
+  not ledger.entitlement(ledger.batches.all[id].taken.key_at(0)).rights.coverage.covers(day)
+}
+
+fn push_all(edit pending: Heap<BatchId>, taken: Picks) {
+  claim every id: BatchId {
+    pending.items().has(id) == ((old pending).items().has(id) or taken.has(id))
+  }
+
+  for source, _ in taken {
+    invariant every id: BatchId {
+      pending.items().has(id)
+        == ((old pending).items().has(id) or (taken.has(id) and not _rest.has(id)))
+    }
+
+    pending.push(source, is_later)
+  }
 }
 
 fn is_later(one: BatchId, other: BatchId) -> Bool { one > other }

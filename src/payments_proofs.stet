@@ -67,6 +67,44 @@ spec fn paid_for_some_of(ledger: Ledger, ids: [BatchId], day: Int, payer: BatchI
   any id in ids { paid_for_some(ledger, id, day, payer) }
 }
 
+// Whether `found` has just those that paid for some of a batch's seats, if it has the day at all.
+spec fn are_payers(ledger: Ledger, id: BatchId, day: Int, found: [BatchId]) -> Bool {
+  not is_covered(ledger, id, day)
+    or every payer: BatchId { found.has(payer) == paid_for_some(ledger, id, day, payer) }
+}
+
+// The same, partway through a search: those that aren't found yet are behind the pending batches.
+spec fn lead_to_payers(
+  ledger: Ledger,
+  id: BatchId,
+  day: Int,
+  found: [BatchId],
+  pending: [BatchId],
+) -> Bool {
+  if not is_covered(ledger, id, day) { return true }
+  (every other in pending { is_covered(ledger, other, day) }) and every payer: BatchId {
+    paid_for_some(ledger, id, day, payer)
+      == (found.has(payer) or paid_for_some_of(ledger, pending, day, payer))
+  }
+}
+
+// Each of a batch's payers paid, and between them they paid for all of its seats.
+proof fn payers_suffice(ledger: Ledger, id: BatchId, day: Int, found: [BatchId]) {
+  require are_payers(ledger, id, day, found)
+
+  claim if is_covered(ledger, id, day) { found.size > 0 and paid_for_all(ledger, id, day, found) }
+  claim if is_covered(ledger, id, day) {
+    every payer in found { paid(ledger, payer, day) }
+  }
+
+  if is_covered(ledger, id, day) {
+    payers_paid_for_all(ledger, id, day, found)
+    prove every payer in found { paid(ledger, payer, day) } by {
+      payer_paid(ledger, id, day, payer)
+    }
+  }
+}
+
 // Seats gain a day only from a record that pays for it.
 pub proof fn payer_paid(ledger: Ledger, id: BatchId, day: Int, payer: BatchId) {
   require paid_for_some(ledger, id, day, payer)
