@@ -97,7 +97,7 @@ pub fn list(ledger: Ledger) -> List<Holding> {
 }
 
 // Returns the ids of the full purchases that a holding rests on, from the oldest. It follows the
-// holding's whole past, so for many holdings use `purchases.of_rows`.
+// holding's whole past, so for many holdings use `purchases.per_row`.
 pub fn Holding.purchases(self, ledger: Ledger) -> List<Text> {
   claim if @batches.size > 0 { result.size > 0 }
   claim every id in result {

@@ -1,13 +1,33 @@
-// Finds the purchases behind many batches at once. Following each one's lineage by itself would
-// take too long when they were split, one after another, from the same seats.
+// Finds the purchases behind many batches at once. `Holding.purchases` is the plain way, which is
+// too slow when thousands of batches share a past. There are two fast ways, since each would be
+// slow at the other's job:
+// - `per_batch` serves `audit`, which has a line for every batch. It works out a shared past once,
+//   and keeps that list of purchases for the later batches.
+// - `per_row` serves `seats`, where one row may have thousands of batches that each rest on
+//   thousands of purchases. It keeps no such lists, and goes over the past once for each set of
+//   rows.
 import masks
 import sorted { SortedMap }
 import ./batches { BatchId }
 import ./holdings { Holding }
 import ./ledger { Ledger }
 
+// Returns each batch's root, which has the same purchases. It's a purchase, or pooled several
+// roots.
+fn roots_of(ledger: Ledger) -> List<BatchId> {
+  claim result.size == ledger.batches.all.size and every id, root in result { 0 <= root <= id }
+
+  var roots = List<BatchId>()
+  for id, batch in ledger.batches.all {
+    first = if batch.taken.is_empty() { id } else { roots[batch.taken.key_at(0)] }
+    roots.push(if batch.taken.all((source, _) => roots[source] == first) { first } else { id })
+  }
+
+  roots
+}
+
 // Returns for each batch the ids of the full purchases that it rests on, from the oldest.
-pub fn of(ledger: Ledger, ids: [BatchId]) -> Map<BatchId, List<Text>> {
+pub fn per_batch(ledger: Ledger, ids: [BatchId]) -> Map<BatchId, List<Text>> {
   roots = roots_of(ledger)
 
   // Answers are kept just for the roots that were asked for, and those that several others need.
@@ -21,12 +41,13 @@ pub fn of(ledger: Ledger, ids: [BatchId]) -> Map<BatchId, List<Text>> {
 
   // The oldest go first, so that the later ones can stop at their answers.
   var known = Map<BatchId, List<BatchId>>()
-  for root in kept.keys().sorted() { known[root] = behind(ledger, root, roots, known) }
+  for root in kept.keys().sorted() { known[root] = walk_to_known(ledger, root, roots, known) }
 
   Map.of(ids, id => (id, known[roots[id]].map(bought => ledger.entitlement(bought).name.record)))
 }
 
-fn behind(
+// Returns the purchases behind a root, and goes no further back than the roots that are `known`.
+fn walk_to_known(
   ledger: Ledger,
   root: BatchId,
   roots: [BatchId],
@@ -50,44 +71,34 @@ fn behind(
   found.keys().filter(id => ledger.batches.all[id].origin is :purchase).sorted()
 }
 
-// Returns each batch's root, which has the same purchases. It's a purchase, or pooled several
-// roots.
-fn roots_of(ledger: Ledger) -> List<BatchId> {
-  claim result.size == ledger.batches.all.size and every id, root in result { 0 <= root <= id }
+// Some of a sweep's rows, with a bit for each.
+type RowSet = u64
 
-  var roots = List<BatchId>()
-  for id, batch in ledger.batches.all {
-    first = if batch.taken.is_empty() { id } else { roots[batch.taken.key_at(0)] }
-    roots.push(if batch.taken.all((source, _) => roots[source] == first) { first } else { id })
-  }
+const rows_per_sweep = 64  // the bits in a RowSet
 
-  roots
-}
-
-// Returns what `Holding.purchases` would for each of the rows. A row may have thousands of batches
-// that each rest on thousands of purchases, so this can't be put together from the answers of `of`.
-pub fn of_rows(ledger: Ledger, rows: [Holding]) -> List<List<Text>> {
+// Returns for each row the ids of the full purchases that it rests on, from the oldest.
+pub fn per_row(ledger: Ledger, rows: [Holding]) -> List<List<Text>> {
   claim result.size == rows.size
   claim every at, cited in result { can_be_cited(ledger, rows[at], cited) }
 
   roots = roots_of(ledger)
   var all = List<List<Text>>()
   while all.size < rows.size {
-    all.append(of_few_rows(ledger, rows[all.size..min(all.size + 64, rows.size)], roots))
+    all.append(sweep_rows(ledger, rows[all.size..min(all.size + rows_per_sweep, rows.size)], roots))
   }
 
   all
 }
 
-// Follows up to 64 rows back together. Each root that's pending has a bit for each row that rests
-// on it, and the latest goes first, so that none is visited twice.
-fn of_few_rows(ledger: Ledger, rows: [Holding], roots: [BatchId]) -> List<List<Text>> {
-  require rows.size <= 64
+// Follows some rows back together. Each root that's pending has the rows that rest on it, and the
+// latest goes first, so that none is visited twice.
+fn sweep_rows(ledger: Ledger, rows: [Holding], roots: [BatchId]) -> List<List<Text>> {
+  require rows.size <= rows_per_sweep
 
   claim result.size == rows.size
   claim every at, cited in result { can_be_cited(ledger, rows[at], cited) }
 
-  var pending = SortedMap<BatchId, u64>.new()
+  var pending = SortedMap<BatchId, RowSet>.new()
   for at, row in rows {
     invariant pending.is_valid()
     invariant every done in 0..at { rows[done].batches.size == 0 or is_waiting(pending, done) }
@@ -117,7 +128,7 @@ fn of_few_rows(ledger: Ledger, rows: [Holding], roots: [BatchId]) -> List<List<T
     }
 
     spec rest = pending
-    prove every at in 0..64 {
+    prove every at in 0..rows_per_sweep {
       not is_waiting(before, at) or is_waiting(rest, at) or has_bit(next.value, at)
     }
 
@@ -127,7 +138,7 @@ fn of_few_rows(ledger: Ledger, rows: [Holding], roots: [BatchId]) -> List<List<T
     } else {
       for done in 0..batch.taken.size {
         invariant pending.is_valid()
-        invariant every at in 0..64 {
+        invariant every at in 0..rows_per_sweep {
           is_waiting(pending, at)
             or not (is_waiting(rest, at) or (done > 0 and has_bit(next.value, at)))
         }
@@ -141,16 +152,16 @@ fn of_few_rows(ledger: Ledger, rows: [Holding], roots: [BatchId]) -> List<List<T
   cited
 }
 
-fn add_rows(edit pending: SortedMap<BatchId, u64>, root: BatchId, rows: u64) {
+fn add_rows(edit pending: SortedMap<BatchId, RowSet>, root: BatchId, rows: RowSet) {
   proved require pending.is_valid()
 
   claim pending.is_valid()
-  claim every at in 0..64 {
+  claim every at in 0..rows_per_sweep {
     if has_bit(rows, at) or is_waiting(old pending, at) { is_waiting(pending, at) }
   }
 
   had = pending.get(root) else 0
-  prove every at in 0..64 {
+  prove every at in 0..rows_per_sweep {
     has_bit(had | rows, at) == (has_bit(had, at) or has_bit(rows, at))
   }
 
@@ -159,7 +170,7 @@ fn add_rows(edit pending: SortedMap<BatchId, u64>, root: BatchId, rows: u64) {
 }
 
 // Adds a purchase to the list of each row that has its bit set.
-fn cite(edit cited: List<List<Text>>, rows: u64, purchase: Text) {
+fn cite(edit cited: List<List<Text>>, rows: RowSet, purchase: Text) {
   claim cited.size == (old cited).size
   claim every at, ids in cited {
     ids == (old cited)[at] + if has_bit(rows, at) { [purchase] } else { [] }
@@ -167,7 +178,7 @@ fn cite(edit cited: List<List<Text>>, rows: u64, purchase: Text) {
 
   var left = rows
   while left != 0 {
-    invariant every at in 0..64 { has_bit(rows, at) or not has_bit(left, at) }
+    invariant every at in 0..rows_per_sweep { has_bit(rows, at) or not has_bit(left, at) }
     invariant every at, ids in cited {
       ids
         == (old cited)[at]
@@ -179,7 +190,7 @@ fn cite(edit cited: List<List<Text>>, rows: u64, purchase: Text) {
   }
 }
 
-spec fn is_waiting(pending: SortedMap<BatchId, u64>, row: Int) -> Bool {
+spec fn is_waiting(pending: SortedMap<BatchId, RowSet>, row: Int) -> Bool {
   any root: BatchId { pending.get(root) is some(rows) and has_bit(rows, row) }
 }
 

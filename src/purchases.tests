@@ -12,7 +12,7 @@ test "a pool of pools cites each purchase once, from the oldest" {
     2013-03-01 M maintain 1 of U until 2013-12-31
     2015-01-01 V upgrade 1 of C and 1 of M and 1 of U to 3 Draw 3
     """)
-  expect of(owned, [5, 4, 1])
+  expect per_batch(owned, [5, 4, 1])
     == Map.of_pairs<Int, List<Text>>([(5, ["A", "B", "C"]), (4, ["A", "B"]), (1, ["B"])])
 }
 
@@ -22,7 +22,7 @@ test "any batches cite what a row of seats would for each" (seed: u64) {
     owned = story.ledger
     all = List.filled_by(owned.batches.all.size, id => id)
     ids = rng.sample(all, rng.between(0, all.size))
-    expect of(owned, ids) == Map.of(ids, id => {
+    expect per_batch(owned, ids) == Map.of(ids, id => {
       row = Holding { holder: "", highest: owned.highest_version(id), batches: [id] }
       (id, row.purchases(owned))
     })
@@ -40,6 +40,6 @@ test "any rows, however many, cite together what each would by itself" (seed: u6
       batches: rng.sample(all, rng.between(0, min(all.size, 3))),
     })
 
-    expect of_rows(owned, rows) == rows.map(row => row.purchases(owned))
+    expect per_row(owned, rows) == rows.map(row => row.purchases(owned))
   }
 }

@@ -68,7 +68,7 @@ fn seat_rows(ledger: Ledger, filter: Filter) -> List<List<Text>> {
   var rows: List<List<Text>> = [
     ["Holder", "Product", "Highest", "Seats", "Maintained", "Purchases"],
   ]
-  for at, bought in take purchases.of_rows(ledger, shown) {
+  for at, bought in take purchases.per_row(ledger, shown) {
     holding = shown[at]
     highest = ledger.vendors.name(holding.highest)
     rows.push([
@@ -207,7 +207,7 @@ fn describe_audit(ledger: Ledger, found: Audit, filter: Filter) -> Text {
   totals = tally(sections.sum(section => section.installed), sections.sum(section => section.short))
   var text = "Audit on {days.text(ledger.day)}: {totals}\n"
 
-  bought = purchases.of(ledger, sections.flat_map(section => section.covered_by.keys()))
+  bought = purchases.per_batch(ledger, sections.flat_map(section => section.covered_by.keys()))
   for section in sections { text += "\n{describe_section(ledger, section, bought)}" }
 
   spare = found.spare.filter((id, _) => filter.matches(ledger, ledger.entitlement(id)))
