@@ -1,8 +1,9 @@
 import ./catalog_file
+import ./filters { Filter }
 import ./history_file
 import ./model { random_stories }
 import ./records { History }
-import ./reports { Filter }
+import ./reports
 import ./samples { day }
 
 const releases = """

@@ -2,10 +2,11 @@ import random
 import ./batches { Ratio }
 import ./catalog { VersionName }
 import ./days
+import ./filters { Filter }
 import ./holdings
 import ./model { Story, after, random_stories }
 import ./records { Action, BatchName, Conversion, Purchase, Record, Source }
-import ./reports { Filter }
+import ./reports
 import ./samples { replayed }
 import ./worlds { Launch, Route, World }
 

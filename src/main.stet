@@ -4,12 +4,12 @@ import io
 import time
 import ./audits
 import ./catalog_file
+import ./filters { Filter, MatchesNothing }
 import ./history_file
-import ./installs { Installs }
 import ./installs_file
 import ./ledger { Ledger }
 import ./lines { BadFile, LineProblem }
-import ./reports { Filter }
+import ./reports
 
 // Says which software versions a company may run, and which purchases prove it.
 type Command =
@@ -70,24 +70,13 @@ fn load(query: Query) -> Ledger {
   }
 }
 
-fn filter_for(query: Query, owned: Ledger, installed: Installs) -> Filter {
-  filter = Filter { holder: query.holder, product: query.product }
-
-  // A misspelled name mustn't pass for an answer, such as that nothing has lapsed.
-  if filter != (Filter {})
-      and not owned.batches.all.any(batch => filter.matches(owned, batch.details))
-      and not installed.counts.any(
-        (named, _) => filter.matches_names(named.holder, named.version.product)
-      ) {
-    fail Failure.cannot_start("no record up to that day matches --holder and --product as given")
-  }
-
-  filter
-}
+fn Query.filter(self) -> Filter { Filter { holder: @holder, product: @product } }
 
 fn answer(query: Query, report: fn(Ledger, Filter) -> Text) -> Answer {
   owned = load(query)
-  Answer { text: report(owned, filter_for(query, owned, Installs.new())) }
+  filter = query.filter()
+  filter.check(owned)
+  Answer { text: report(owned, filter) }
 }
 
 fn audit(query: Query, file: cli.File) -> Answer {
@@ -96,20 +85,23 @@ fn audit(query: Query, file: cli.File) -> Answer {
     fail bad_input(file, e.problems)
   }
 
-  filter = filter_for(query, owned, installed)
+  filter = query.filter()
+  filter.check_for_audit(owned, installed)
   found = audits.of(owned, installed) catch _ { panic("they were read for this ledger") }
-  Answer {
-    text: reports.audit(owned, found, filter),
-    is_short: reports.shows_shortage(owned, found, filter),
-  }
+  report = reports.audit(owned, found, filter)
+  Answer { text: report.text, is_short: report.is_short }
 }
 
 fn run(command: Command) -> Answer {
-  match command {
-    :seats(query) => answer(query, reports.seats)
-    :proof(query) => answer(query, reports.proofs)
-    :options(query) => answer(query, reports.options)
-    :audit(query, file) => audit(query, file)
+  {
+    match command {
+      :seats(query) => answer(query, reports.seats)
+      :proof(query) => answer(query, reports.proofs)
+      :options(query) => answer(query, reports.options)
+      :audit(query, file) => audit(query, file)
+    }
+  } catch MatchesNothing(_) {
+    fail Failure.cannot_start("no record up to that day matches --holder and --product as given")
   }
 }
 

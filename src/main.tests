@@ -38,6 +38,15 @@ test "a report can't be narrowed to a holder that only a later record names" wit
   })
 }
 
+test "one record or install has to match both the holder and the product" with scenarios {
+  with_files(Files { ..example, installs: `1 "Studio Suite" 2018 for Gamma` }, () => {
+    audit_for = "audit catalog history installs --on 2025-06-01 --holder"
+    expect run_command(audit_for + ` Gamma --product "Studio Suite"`).exit_code == 4
+    expect run_command(audit_for + " Gamma --product Draw").exit_code == 2
+    expect run_command(audit_for + ` "Acme Labs" --product "Studio Suite"`).exit_code == 2
+  })
+}
+
 test "the day defaults to today" with scenarios {
   with_files(example, () => {
     expect run_command("seats catalog history")
@@ -107,5 +116,5 @@ test "a damaged file of installs doesn't crash or hang an audit" (position: u16,
   owned = ledger.replay(vendors, history, 20_240)
   text = damaged(example.installs, position, new_byte)
   installed = installs_file.parse(text, owned) catch _ { return }
-  expect reports.audit(owned, audits.of(owned, installed), Filter {}).starts_with("Audit on ")
+  expect reports.audit(owned, audits.of(owned, installed), Filter {}).text.starts_with("Audit on ")
 }

@@ -5,11 +5,11 @@ import ./commands {
   Files, draw_releases, example, pools, printed, usual_catalog, with_files, with_machine,
 }
 import ./days
+import ./filters { Filter }
 import ./model { stories_with_conversions }
 import ./model_audit
 import ./model_files
 import ./model_notes
-import ./reports { Filter }
 
 const audit_command = "audit catalog history installs --on 2025-06-01"
 

@@ -3,10 +3,10 @@ import random
 import server/scenarios { run_command }
 import ./commands { Files, printed, with_files, with_machine }
 import ./days
+import ./filters { Filter }
 import ./model { stories_with_conversions }
 import ./model_files { jumbled }
 import ./model_notes
-import ./reports { Filter }
 
 const prepaid = """
   2010-04-01 PO-1 purchase 8 Draw 1 for Acme

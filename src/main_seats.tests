@@ -3,10 +3,10 @@ import random
 import server/scenarios { run_command }
 import ./commands { Files, example, pools, printed, with_files, with_machine }
 import ./days
+import ./filters { Filter }
 import ./model { random_stories }
 import ./model_files { jumbled }
 import ./model_notes
-import ./reports { Filter }
 
 test "seats are counted by highest version" with scenarios {
   with_files(example, () => {

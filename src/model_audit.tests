@@ -1,8 +1,8 @@
 // The audit that the model expects, which it finds by pairing one seat or one install at a time.
 import random
 import ./days { Day }
+import ./filters { Filter }
 import ./model { Seat, Story }
-import ./reports { Filter }
 import ./worlds { World }
 
 // One installed copy.

@@ -1,8 +1,8 @@
 // The notes that the model expects, which it finds by looking at each seat that a conversion took.
 import ./days { Day }
+import ./filters { Filter }
 import ./model { Seat, Story, after, remove_seats, stories_with_conversions }
 import ./records { Record }
-import ./reports { Filter }
 import ./worlds { World }
 
 // `holder` and `products` are the filters that keep the note.

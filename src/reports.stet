@@ -6,31 +6,12 @@ import ./catalog { Version }
 import ./days { Day }
 import ./downgrades
 import ./evidence
+import ./filters { Filter }
 import ./holdings
-import ./installs { Install }
 import ./lapses { Lapse, Option }
-import ./ledger { Entitlement, Ledger }
+import ./ledger { Ledger }
 import ./losses { Loss }
 import ./purchases
-
-// Narrows a report. The whole history is still replayed.
-pub data Filter { holder: Text? = none, product: Text? = none }
-
-pub fn Filter.matches(self, ledger: Ledger, entitlement: Entitlement) -> Bool {
-  @keeps(ledger, entitlement.holder, entitlement.rights.license)
-}
-
-pub fn Filter.matches_install(self, ledger: Ledger, install: Install) -> Bool {
-  @keeps(ledger, install.holder, install.version)
-}
-
-fn Filter.keeps(self, ledger: Ledger, holder: Text, version: Version) -> Bool {
-  @matches_names(holder, ledger.vendors.name(version).product)
-}
-
-pub fn Filter.matches_names(self, holder: Text, product: Text) -> Bool {
-  (@holder is none or @holder == holder) and (@product is none or @product == product)
-}
 
 pub fn seats(ledger: Ledger, filter: Filter) -> Text {
   describe_seats(ledger, filter) + notes(ledger, filter)
@@ -44,15 +25,15 @@ pub fn options(ledger: Ledger, filter: Filter) -> Text {
   describe_lapses(ledger, filter) + notes(ledger, filter)
 }
 
-pub fn audit(ledger: Ledger, found: Audit, filter: Filter) -> Text {
-  describe_audit(ledger, found, filter) + notes(ledger, filter)
-}
+// `is_short` is about just the sections that the text shows.
+pub data AuditReport { text: Text, is_short: Bool }
 
-// Whether any section that the filter shows is short.
-pub fn shows_shortage(ledger: Ledger, found: Audit, filter: Filter) -> Bool {
-  found.sections.any(
-    section => section.short > 0 and filter.matches_install(ledger, section.install)
-  )
+pub fn audit(ledger: Ledger, found: Audit, filter: Filter) -> AuditReport {
+  shown = filter.narrow(ledger, found)
+  AuditReport {
+    text: describe_audit(ledger, shown) + notes(ledger, filter),
+    is_short: shown.sections.any(section => section.short > 0),
+  }
 }
 
 fn describe_seats(ledger: Ledger, filter: Filter) -> Text {
@@ -64,7 +45,7 @@ fn describe_seats(ledger: Ledger, filter: Filter) -> Text {
 
 fn seat_rows(ledger: Ledger, filter: Filter) -> List<List<Text>> {
   var shown = holdings.list(ledger)
-  shown.retain(holding => filter.matches(ledger, ledger.entitlement(holding.batches[0])))
+  shown.retain(holding => filter.shows(ledger, holding.batches[0]))
   var rows: List<List<Text>> = [
     ["Holder", "Product", "Highest", "Seats", "Maintained", "Purchases"],
   ]
@@ -88,7 +69,7 @@ fn describe_proofs(ledger: Ledger, filter: Filter) -> Text {
   var sections = List<Text>()
   for holding in holdings.list(ledger) {
     for id in holding.batches {
-      if filter.matches(ledger, ledger.entitlement(id)) { sections.push(proof_of(ledger, id)) }
+      if filter.shows(ledger, id) { sections.push(proof_of(ledger, id)) }
     }
   }
 
@@ -154,7 +135,7 @@ fn describe_step(ledger: Ledger, id: BatchId) -> Text {
 
 fn describe_lapses(ledger: Ledger, filter: Filter) -> Text {
   sections = lapses.list(ledger)
-    .filter(lapse => filter.matches(ledger, ledger.entitlement(lapse.batches[0])))
+    .filter(lapse => filter.shows(ledger, lapse.batches[0]))
     .map(lapse => describe_lapse(ledger, lapse))
   if sections.is_empty() { return "No lapsed maintenance on {days.text(ledger.day)}\n" }
   "Lapsed maintenance on {days.text(ledger.day)}\n\n" + sections.join("\n")
@@ -202,15 +183,14 @@ fn by_day(deadline: Day) -> Text {
   if deadline == days.all_time.last { "" } else { " by {days.text(deadline)}" }
 }
 
-fn describe_audit(ledger: Ledger, found: Audit, filter: Filter) -> Text {
-  sections = found.sections.filter(section => filter.matches_install(ledger, section.install))
+fn describe_audit(ledger: Ledger, shown: Audit) -> Text {
+  Audit { sections, spare } = shown
   totals = tally(sections.sum(section => section.installed), sections.sum(section => section.short))
   var text = "Audit on {days.text(ledger.day)}: {totals}\n"
 
   bought = purchases.per_batch(ledger, sections.flat_map(section => section.covered_by.keys()))
   for section in sections { text += "\n{describe_section(ledger, section, bought)}" }
 
-  spare = found.spare.filter((id, _) => filter.matches(ledger, ledger.entitlement(id)))
   if not spare.is_empty() { text += "\nSpare seats\n" }
   for id, count in spare {
     entitlement = ledger.entitlement(id)
@@ -241,7 +221,7 @@ fn tally(installed: Int, short: Int) -> Text {
 fn notes(ledger: Ledger, filter: Filter) -> Text {
   var text = ""
   for loss in losses.list(ledger) {
-    if [loss.base, loss.made].any(id => filter.matches(ledger, ledger.entitlement(id))) {
+    if [loss.base, loss.made].any(id => filter.shows(ledger, id)) {
       text += "Note: {describe_loss(ledger, loss)}\n"
     }
   }
