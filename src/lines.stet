@@ -1,4 +1,4 @@
-// What the catalog's and the history's files share: lines of words, with quotes and # comments.
+// What the catalog, the history and the installs share: lines of words, with quotes and # comments.
 import scan
 import ./batches { Seats }
 import ./catalog { VersionName }

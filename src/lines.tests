@@ -1,4 +1,5 @@
-// How lines become words is tested through the two files that are made of them.
+// All three kinds of file turn their lines into words in one way. It's tested here through the
+// catalog and the history, and in installs_file.tests through the installs.
 import random
 import ./catalog { VersionName }
 import ./catalog_file
