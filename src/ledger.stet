@@ -34,7 +34,7 @@ pub type Ledger {
   pub readonly day: Day,
   pub readonly batches: Batches<Entitlement>,
   pub readonly left_out: LeftOut?,  // the records of its history that are dated after `day`
-  pub readonly spellings: Frozen<Spellings>,  // the holders of all its records, and of those too
+  pub readonly spellings: Frozen<Spellings>,  // every record's holder, even if it's left out
   entries: Map<Text, Entry> = Map(),
 }
   // A seat's license changes only in a conversion that its vendor offered that day, at that ratio.
@@ -153,16 +153,7 @@ pub fn Ledger.apply(edit self, record: Record) fails Refusal {
 
   // It takes the seats that it names, with no guess at whose or which product's they are, and
   // leaves all the others where they were.
-  claim if succeeds {
-    match record.action {
-      :purchase(purchase) => @batches.live == (old @batches).live + [purchase.seats]
-      :convert(sources, _) | :change(sources, _) => any picks: Picks {
-        (old self).are_named(picks, sources)
-          and (old self).guesses_nothing(picks, sources)
-          and @batches.has_given_up(old @batches, picks)
-      }
-    }
-  }
+  claim if succeeds { @took_as_named(old self, record) }
 
   @enter(record)
   if record.action.holder() is some(holder) {
@@ -173,7 +164,10 @@ pub fn Ledger.apply(edit self, record: Record) fails Refusal {
 // Does all of `apply` but add the record's holder, which a replay already has from its history.
 fn Ledger.enter(edit self, record: Record) fails Refusal {
   claim if fails { identical(self, old self) }
-  claim if succeeds { @adds(old self, record) }
+  claim if succeeds { @adds(old self, record) and @took_as_named(old self, record) }
+  claim if record.action is :purchase(purchase) {
+    succeeds == ((old self).may_be_next(record) and (old self).may_buy(purchase, record.day))
+  }
 
   if not @latest_day() <= record.day <= @day { fail Refusal.out_of_order }
   if @entries.has(record.id) { fail Refusal.repeated_id }

@@ -2,6 +2,18 @@
 // which ledger_picking.stet is proved to do so.
 part of ledger
 
+// Whether the live seats are those of `before`, but for just what a record buys or names.
+spec fn Ledger.took_as_named(self, before: Ledger, record: Record) -> Bool {
+  match record.action {
+    :purchase(purchase) => @batches.live == before.batches.live + [purchase.seats]
+    :convert(sources, _) | :change(sources, _) => any picks: Picks {
+      before.are_named(picks, sources)
+        and before.guesses_nothing(picks, sources)
+        and @batches.has_given_up(before.batches, picks)
+    }
+  }
+}
+
 // Whether a name, such as "MA-1" or "MA-1 part 2", takes in a batch.
 spec fn Ledger.goes_by(self, id: BatchId, name: BatchName) -> Bool {
   @entries.get(name.record) is some(entry)
