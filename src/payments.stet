@@ -6,6 +6,7 @@ import ./catalog { Reinstatement }
 import ./days { Day }
 import ./ledger { Ledger }
 import ./maintenance
+import ./records { Record }
 
 // Goes back along every way for as long as the seats already had the day, so of several records
 // that paid for the same seats it finds the first. The batches are in the order they were made.

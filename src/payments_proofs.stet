@@ -1,19 +1,17 @@
 // Says what it is to have paid for a day, and has the lemmas about it. A *payer* is a batch that
 // was made by a contract or a reinstatement. From the weakest term to the strongest:
 // - `could_have_paid`: the record's dates and the vendor's terms allow it, whatever its seats had.
-// - `paid`: the payer's term spans the day, given the cover that its seats had before.
+// - `paid`: the payer's term has the day, by `maintenance.spans`, given its seats' earlier cover.
 // - `paid_for_some`: it gave the day to some of a batch's seats, which have had it ever since.
 // `paid_for_all` is about several payers, which between them `paid` for every seat of a batch.
 part of payments
-
-import ./records
 
 pub spec fn is_covered(ledger: Ledger, id: BatchId, day: Int) -> Bool {
   ledger.batches.all.get(id) is some(batch) and batch.details.rights.coverage.covers(day)
 }
 
 // Whether a record is a contract that ran on `day`, or a reinstatement that could reach it.
-pub spec fn could_have_paid(record: records.Record, day: Int, terms: Reinstatement) -> Bool {
+pub spec fn could_have_paid(record: Record, day: Int, terms: Reinstatement) -> Bool {
   match record.action {
     :change(_, :maintenance(:contract(until))) => record.day <= day <= until
     :change(_, :maintenance(:reinstate(until))) =>
