@@ -89,7 +89,7 @@ fn Ledger.is_mixed(self, parts: Parts, picks: Picks) -> Bool {
 
   claim result == not are_uniform(@batches, picks, parts.first, parts.end)
 
-  if parts.is_known_uniform { return false }
+  if parts.is_known_uniform or parts.end == parts.first + 1 { return false }
   earliest = @first_remaining(parts, picks) else return false
   one = @entitlement(earliest)
   for id in earliest + 1..parts.end {
@@ -140,7 +140,8 @@ fn Ledger.note_taken(edit self, sources: [Source], taker: Text) {
     }
 
     edit entry = @entries[source.from.record]
-    if entry.taken_by.last() != taker { entry.taken_by.push(taker) }
+    is_listed = entry.taken_by.last() is some(latest) and latest == taker
+    if not is_listed { entry.taken_by.push(taker) }
     if source.from.part is none { entry.is_known_uniform = true }
   }
 }
