@@ -56,10 +56,11 @@
   accepted.
 - Seats that were never covered can't be lapsed or reinstated, and `options` doesn't list them. The
   new seats of a conversion without `with maintenance` are such seats.
-- A reinstatement pays for the latest gap alone, even under `anytime`, so a new contract puts the
-  gap before it out of reach. Maintenance that was kept is reinstated on the new product's terms.
-- Maintenance that's lapsed on its first day never ran. So such a contract leaves the gap before it
-  payable, and seats that are lapsed on their conversion's own day were never covered.
+- A reinstatement pays for the latest gap alone, even under `anytime`, so once a new contract has
+  run, the gap before it is out of reach. Maintenance that was kept is reinstated on the new
+  product's terms.
+- Maintenance that's lapsed on its first day never ran. That goes for a contract, and for
+  maintenance that was kept and is lapsed on the conversion's own day.
 
 ### Reports
 - A `--holder` or `--product` that matches no record up to the report's day, and in an audit no
