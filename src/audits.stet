@@ -88,6 +88,8 @@ pub fn of(ledger: Ledger, installed: Installs) -> Audit {
   })
 
   proof same_sums(ordered, unordered, pairing.covered_by)
+
+  // So `in_order` lists every spare seat.
   prove every id, live in ledger.batches.live { 0 <= pairing.spare[id] <= live }
 
   Audit { sections: ordered, spare: in_order(ledger, pairing.spare) }

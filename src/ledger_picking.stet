@@ -24,8 +24,9 @@ fn Ledger.pick(self, sources: [Source]) -> Picks {
   var picks = Picks()
   for done, source in sources {
     invariant are_live(picks, @batches.live) and @are_named(picks, sources[..done])
-    invariant @guesses_nothing(picks, sources[..done])
-    invariant @leaves_uniform(picks, sources[..done])
+
+    // No source so far has brought a guess.
+    invariant @guesses_nothing(picks, sources[..done]) and @leaves_uniform(picks, sources[..done])
 
     parts = @find_parts(source.from)
     was_mixed = @is_mixed(parts, picks)

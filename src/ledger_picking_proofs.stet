@@ -93,7 +93,7 @@ spec fn Parts.is_true_to(self, batches: Batches<Entitlement>) -> Bool {
   not @is_known_uniform or are_uniform(batches, Picks(), @first, @end)
 }
 
-// The same, for all the seats that go by a record's id.
+// Whether the seats that go by a record's id, and are live and not picked, are uniform.
 spec fn is_left_uniform(batches: Batches<Entitlement>, picks: Picks, record: Text) -> Bool {
   opaque
 

@@ -33,8 +33,6 @@ fn first_with_day(ledger: Ledger, id: BatchId, day: Day) -> BatchId {
 
   var earliest = id
   while ledger.batches.all[earliest].taken.size == 1 {
-    invariant if is_covered(ledger, id, day) { has_same_payers(ledger, id, earliest, day) }
-
     if gained_day(ledger, earliest, day) { break }
     earliest = ledger.batches.all[earliest].taken.key_at(0)
   }
@@ -91,14 +89,7 @@ fn push_all(edit pending: Heap<BatchId>, taken: Picks) {
     pending.items().has(id) == ((old pending).items().has(id) or taken.has(id))
   }
 
-  for source, _ in taken {
-    invariant every id: BatchId {
-      pending.items().has(id)
-        == ((old pending).items().has(id) or (taken.has(id) and not _rest.has(id)))
-    }
-
-    pending.push(source, is_later)
-  }
+  for source, _ in taken { pending.push(source, is_later) }
 }
 
 fn is_later(one: BatchId, other: BatchId) -> Bool { one > other }
