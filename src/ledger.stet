@@ -248,6 +248,7 @@ fn Ledger.convert(edit self, record: Record, base: Picks, conversion: Conversion
   claim if fails { identical(self, old self) }
   claim if succeeds { @adds(old self, record) }
   claim if succeeds { @batches.has_given_up(old @batches, base) }
+  claim every id, was in old @entries { @entries.get(id) == was }
 
   target = @released_version(conversion.version, record.day)
   holder = @entitlement(base.key_at(0)).holder
@@ -359,6 +360,7 @@ fn Ledger.change(edit self, record: Record, picks: Picks, change: Change) {
   claim if fails { identical(self, old self) }
   claim if succeeds { @adds(old self, record) }
   claim if succeeds { @batches.has_given_up(old @batches, picks) }
+  claim every id, was in old @entries { @entries.get(id) == was }
   claim @batches.total_live == (old @batches).total_live
 
   // Any of the batches may refuse the change, so all are worked out before one is split.
