@@ -33,8 +33,9 @@ fn first_with_day(ledger: Ledger, id: BatchId, day: Day) -> BatchId {
 
   var earliest = id
   while ledger.batches.all[earliest].taken.size == 1 {
-    if gained_day(ledger, earliest, day) { break }
-    earliest = ledger.batches.all[earliest].taken.key_at(0)
+    source = ledger.batches.all[earliest].taken.key_at(0)
+    if not ledger.entitlement(source).rights.coverage.covers(day) { break }
+    earliest = source
   }
 
   earliest
